@@ -1,0 +1,24 @@
+# Notes
+
+## Open questions
+SPEC.md is silent on these. Each has the answer that the program gives today.
+
+- **May the quota expire today?** No, and nor a later day. An expired day refuses readings, so the
+  plant would lose the rest of today's too. The store stays over quota, and says so.
+- **Does a day with no readings expire?** No. Only a day that `expire` has deleted refuses
+  readings. So an old day can be filled in, and one run with a wrong clock can't shut the store to
+  all the days up to that date. Such a run does delete the unheld days that look too old to it.
+- **Whose midnight ends a day?** UTC's, whatever offset a reading was written with.
+- **What does the quota count?** The bytes of confirmed readings in the day files. It leaves out
+  the store's own bookkeeping, and the disk's rounding to blocks.
+
+## Rules that must always hold
+1. A reading that was confirmed is still there, unchanged, until its day expires, whenever the
+   process is killed or the power fails.
+2. A hold that was confirmed is still there until I release it.
+3. A held day is never expired.
+4. A day that has expired stays gone. It shows no readings and takes none, even after a crash
+   halfway through its deletion. Every other day takes late readings.
+5. Expiry takes the oldest days first, and only those that the age limit or the quota calls for.
+6. If expiry leaves the store over quota, I'm told.
+7. I'm never shown a reading that nobody added, such as half of one or a damaged one.
