@@ -1,0 +1,42 @@
+// The file that has the catalog: a CRC-32, and then the catalog's bytes. It's only ever replaced
+// whole, and that replacement is the moment at which a command takes effect.
+import bytes
+import crc
+import io
+import ./catalog { Catalog }
+
+const checksum_size = 4
+
+pub table CatalogProblem | message: Str {
+  missing                | "there's no store in that folder: it has no catalog"
+  damaged                | "the store's catalog is damaged"
+}
+
+fn encode(catalog: Catalog) -> List<u8> {
+  body = bytes.encode(catalog)
+  concat([crc.crc32(0, body).le_bytes(), body])
+}
+
+fn decode(saved: [u8]) -> Catalog? {
+  checksum = try saved.le32(0)
+  body = saved[checksum_size..]
+  if crc.crc32(0, body) != checksum { return none }
+  bytes.try_decode<Catalog>(body)
+}
+
+pub fn load(folder: Path) -> Catalog {
+  saved = io.read("{folder}/catalog") catch io.Error { reason: :missing, .. } {
+    fail CatalogProblem.missing
+  }
+
+  decode(saved) else fail CatalogProblem.damaged
+}
+
+// When this returns, the catalog survives a kill and a power cut.
+pub fn save(folder: Path, catalog: Catalog) { io.save("{folder}/catalog", encode(catalog)) }
+
+test "a catalog reads back, unless a byte has changed" (catalog: Catalog, at: Size, flip: u8) {
+  var saved = encode(catalog)
+  saved[at % saved.size] ^= flip
+  expect decode(saved) == if flip == 0 { some(catalog) } else { none }
+}
