@@ -16,6 +16,11 @@ pub Day is FromText {
   fn read(text: Str) -> Day? { time.Date.parse(text).map(date => Day(date.day_number())) }
 }
 
+// The days from first to last, including both.
+pub data Period { first: Day, last: Day }
+
+pub fn Period.has(self, day: Day) -> Bool { @first <= day <= @last }
+
 test "a day reads back from its text" (day: Day) { expect Day.read("{day}") == day }
 
 expect "{Day.containing(Moment.from_seconds(86_399))}" == "1970-01-01"

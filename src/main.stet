@@ -2,9 +2,11 @@
 import cli
 import io
 import settings
-import system
 import ./catalog { Limits }
 import ./catalog_file { CatalogProblem }
+import ./day_file { DamagedDay }
+import ./days { Day, Period }
+import ./readings { Name, Reading }
 import ./store
 
 // Keeps flue temperatures in daily files, and expires them by age and quota unless they're held.
@@ -13,7 +15,9 @@ data Options { store: cli.File, command: Command }
 type Command =
   | init(FirstLimits)  // make a store in a new or empty folder
   | limits(NewLimits)  // change the age limit or the quota
-  | status             // show what the store has
+  | add(reading: ReadingWords)  // add TIME FLUE CELSIUS, or else such lines from standard input
+  | read(first: Day?, last: Day?, ReadFilter)  // print the readings of a day, a period or all days
+  | status  // show what the store has
 
 data FirstLimits {
   max_age: Size,     // how many days to keep before today
@@ -25,9 +29,16 @@ data NewLimits {
   quota: ByteCount?,  // how large the day files may be in all, such as 500M
 }
 
+type ReadingWords = List<Text> where it.size is 0 | 3, "has to be TIME FLUE CELSIUS"
+
+data ReadFilter {
+  flue: Name?,  // print only this flue's readings
+}
+
 Options is cli.Cli { store as "STORE", command as "COMMAND" }
 FirstLimits is cli.Cli { max_age as "--max-age DAYS", quota as "--quota SIZE" }
 NewLimits is cli.Cli { max_age as "--max-age DAYS", quota as "--quota SIZE" }
+ReadFilter is cli.Cli { flue as "--flue NAME" }
 
 type ByteCount { bytes: Size }
 
@@ -46,6 +57,7 @@ ByteCount is FromText {
 table Outcome | exit_code: u8 {
   done        | 0
   refused     | 1
+  bad_input   | 2
   failed      | 3
 }
 
@@ -79,15 +91,90 @@ fn change_limits(folder: Path, given: NewLimits) -> Outcome {
   :done
 }
 
-fn status(folder: Path) -> Outcome {
-  print_limits(catalog_file.load(folder).limits)
+data BadLine { number: Int, problem: readings.LineProblem }
+
+fn read_batch(words: ReadingWords) -> List<Reading> {
+  if not words.is_empty() { return [Reading.parse(words.join(" "))] }
+
+  var batch = List<Reading>(), number = 0
+  io.each_stdin_line(line => {
+    number += 1
+    if line.trim().is_empty() { return }
+    batch.push(Reading.parse(line) catch problem { fail BadLine { number, problem } })
+  })
+
+  batch
+}
+
+fn add(folder: Path, words: ReadingWords) -> Outcome {
+  // All input is read before the store is locked, so that a slow sender holds nobody up.
+  batch = read_batch(words) catch e {
+    reason = match e {
+      readings.LineProblem(problem) => "{problem.message}"
+      BadLine(line) => "line {line.number}: {line.problem.message}"
+      io.Error(error) => error.unquoted()
+    }
+
+    return complain(:bad_input, "nothing was added: {reason}")
+  }
+
+  receipt = store.add(folder, batch)
+  Console.print("added {counted(receipt.added, "reading")}")
+  if receipt.repeated > 0 {
+    Console.print("already had {counted(receipt.repeated, "reading")}")
+  }
+
   :done
+}
+
+fn complain_of_damage(day: Day) -> Outcome { complain(:failed, "the file for {day} is damaged") }
+
+fn print_readings(folder: Path, period: Period?, filter: ReadFilter) -> Outcome {
+  catalog = catalog_file.load(folder)
+  var outcome = Outcome.done
+  for day in catalog.kept.keys().sorted() {
+    if period is some(wanted) and not wanted.has(day) { continue }
+    loaded = day_file.load(folder, day, catalog.kept[day]) catch DamagedDay(_) {
+      outcome = complain_of_damage(day)
+      continue
+    }
+
+    for reading in loaded {
+      if filter.flue is none or filter.flue == reading.flue { Console.print(reading.line()) }
+    }
+  }
+
+  outcome
+}
+
+fn status(folder: Path) -> Outcome {
+  catalog = catalog_file.load(folder)
+  print_limits(catalog.limits)
+  Console.print("size {counted(catalog.size(), "byte")}")
+  for day in catalog.kept.keys().sorted() {
+    extent = catalog.kept[day]
+    Console.print("day {day}: {counted(extent.readings, "reading")}, {extent.bytes} bytes")
+  }
+
+  :done
+}
+
+data BackwardPeriod {}
+
+// With no last day, the period is the first day alone.
+fn period_of(first: Day, last: Day?) -> Period {
+  period = Period { first, last: last else first }
+  if period.last < first { fail BackwardPeriod {} }
+  period
 }
 
 fn run(folder: Path, command: Command) -> Outcome {
   match command {
     :init(limits) => init(folder, limits)
     :limits(limits) => change_limits(folder, limits)
+    :add(words) => add(folder, words)
+    :read(first, last, filter) =>
+      print_readings(folder, first.map(day => period_of(day, last)), filter)
     :status => status(folder)
   }
 }
@@ -96,6 +183,8 @@ fn main() -> u8 {
   options = cli.read<Options>("flues") catch e { return cli.report(e) }
   outcome = run(options.store.path(), options.command) catch e {
     match e {
+      BackwardPeriod(_) => complain(:bad_input, "the last day is before the first")
+      DamagedDay(damaged) => complain_of_damage(damaged.day)
       CatalogProblem(problem) => complain(:failed, problem.message)
       io.Error(error) => complain(:failed, error.unquoted())
     }

@@ -1,6 +1,6 @@
 // These tests run the real main on a simulated machine.
 import server/scenarios {
-  CommandResult, check_all_or_nothing, read_file_bytes, remove_file, run_command, write_file,
+  CommandResult, check_all_or_nothing, read_file, remove_file, run_command, write_file,
 }
 
 // Runs the scene on a machine that has an empty store in the folder s.
@@ -55,12 +55,96 @@ test "a missing or damaged catalog is never taken for an empty one" with scenari
 
     write_file("s/catalog", "junk")
     expect flues(command) == complaint(3, "the store's catalog is damaged")
-    expect read_file_bytes("s/catalog") == copy "junk".bytes
+    expect read_file("s/catalog") == "junk"
   })
 }
 
 test "whatever fails, a store is made whole or not at all" with scenarios {
   scenarios.run(main, autostart: false, () => {
     check_all_or_nothing("s init {roomy}", reads: ["s status"])
+  })
+}
+
+// Each of these lines takes 35 bytes.
+const jan_1 = "2027-01-01T08:00:00.000Z north 181\n"
+const jan_2 = "2027-01-02T08:00:00.000Z north 182\n"
+const jan_3 = "2027-01-03T08:00:00.000Z north 183\n"
+const late_jan_1 = "2027-01-01T09:00:00.000Z south 171\n"
+const late_jan_2 = "2027-01-02T09:00:00.000Z south 172\n"
+
+test "readings come back in order, by day and by flue" with scenarios {
+  with_store(roomy, () => {
+    expect output_of("read") == ""
+    expect output_of("add", "{jan_3}\n{late_jan_1}{jan_2}") == "added 3 readings\n"
+    expect output_of("add 2027-01-01T09:00:00+01:00 north 181.0") == "added 1 reading\n"
+
+    expect output_of("read") == "{jan_1}{late_jan_1}{jan_2}{jan_3}"
+    expect output_of("read 2027-01-02") == jan_2
+    expect output_of("read 2027-01-02 2027-01-09") == "{jan_2}{jan_3}"
+    expect output_of("read --flue south") == late_jan_1
+    expect flues("read 2027-01-02 2027-01-01") == complaint(2, "the last day is before the first")
+    expect output_of("status").ends_with("""
+      size 140 bytes
+      day 2027-01-01: 2 readings, 70 bytes
+      day 2027-01-02: 1 reading, 35 bytes
+      day 2027-01-03: 1 reading, 35 bytes
+
+      """)
+  })
+}
+
+test "a reading that's sent again is kept once, but one that differs is kept too" with scenarios {
+  with_store(roomy, () => {
+    expect output_of("add", "{jan_1}{jan_1}") == "added 1 reading\nalready had 1 reading\n"
+    expect output_of("add", jan_1) == "added 0 readings\nalready had 1 reading\n"
+    expect output_of("add 2027-01-01T08:00:00Z north -4.5") == "added 1 reading\n"
+    expect output_of("read") == "2027-01-01T08:00:00.000Z north -4.5\n{jan_1}"
+  })
+}
+
+test "one bad line stops the whole batch" with scenarios {
+  with_store(roomy, () => {
+    expect flues("add", "{jan_1}2027-01-02T08:00:00Z north\n")
+      == complaint(2, "nothing was added: line 2: expected TIME FLUE CELSIUS")
+    expect flues("add 2027-01-02T08:00:00Z north hot")
+      == complaint(2, "nothing was added: the temperature has to be a number")
+    expect flues("add 2027-01-02T08:00:00Z north").exit_code == 2
+    expect output_of("read") == ""
+  })
+}
+
+test "what a crash left in a day's file is never read, and is written over" with scenarios {
+  with_store(roomy, () => {
+    _ = output_of("add", jan_1)
+    write_file("s/2027-01-01.day", "{jan_1}2027-01-01T08:30:00.000Z north 1")
+    write_file("s/2027-01-02.day", late_jan_2)
+    expect output_of("read") == jan_1
+
+    _ = output_of("add", "{late_jan_1}{jan_2}")
+    expect output_of("read") == "{jan_1}{late_jan_1}{jan_2}"
+  })
+}
+
+test "a damaged day is reported and left alone, and the others are still read" with scenarios {
+  with_store(roomy, () => {
+    _ = output_of("add", "{jan_1}{jan_2}")
+    remains: Str? = each(some("2027-01-01T08:00:00.000Z north 981\n"), some("2027"), none)
+    if remains is some(text) {
+      write_file("s/2027-01-01.day", text)
+    } else {
+      remove_file("s/2027-01-01.day")
+    }
+
+    message = "the file for 2027-01-01 is damaged"
+    expect flues("read") == complaint(3, message, stdout: jan_2)
+    expect flues("add", late_jan_1) == complaint(3, message)
+    expect read_file("s/2027-01-01.day") == remains
+  })
+}
+
+test "whatever fails, a batch is added whole or not at all" with scenarios {
+  with_store(roomy, () => {
+    _ = output_of("add", jan_1)
+    check_all_or_nothing("s add", input: "{late_jan_1}{jan_2}", reads: ["s status", "s read"])
   })
 }

@@ -1,8 +1,10 @@
 // The storage engine: each operation on a store's folder, with its steps in a crash-safe order.
 import file_trees
 import io
-import ./catalog { Catalog, Limits }
+import ./catalog { Catalog, Extent, Limits }
 import ./catalog_file
+import ./day_file
+import ./readings { Reading }
 
 pub data FolderNotEmpty {}
 
@@ -28,6 +30,32 @@ pub fn set_limits(folder: Path, max_age_days: Size?, quota_bytes: Size?) -> Limi
 
   catalog_file.save(folder, catalog)
   catalog.limits
+}
+
+pub data Receipt { added: Size = 0, repeated: Size = 0 }
+
+// The lines go to the day files first, and count for nothing until the catalog is saved. So a
+// crash keeps the whole batch or none of it, however many days it has.
+pub fn add(folder: Path, batch: [Reading]) -> Receipt {
+  _lock = lock(folder)
+  var catalog = catalog_file.load(folder)
+  var receipt = Receipt {}, additions = List<day_file.Addition>()
+  for day, arrivals in batch.group_by(reading => reading.day()) {
+    extent = catalog.kept.get(day) else Extent {}
+    addition = day_file.plan_addition(folder, day, extent, arrivals)
+    added = addition.extent.readings - extent.readings
+    receipt.added += added
+    receipt.repeated += arrivals.size - added
+    catalog.record(day, addition.extent)
+    if added > 0 { additions.push(addition) }
+  }
+
+  for addition in additions { day_file.append(folder, addition) }
+
+  // This is needed even if nothing is new. The run that added these readings may have been killed
+  // after its catalog became visible, and before it was durable.
+  catalog_file.save(folder, catalog)
+  receipt
 }
 
 // Writers take turns. Readers need no lock, since the catalog is replaced in one step.

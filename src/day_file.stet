@@ -1,0 +1,69 @@
+// A day's file has a line for each reading, in the order in which they arrived. It only ever grows
+// at its end. The catalog says how much of it is confirmed, so whatever a crash has left after
+// that is ignored, and needs no parsing.
+import crc
+import io
+import ./catalog { Extent }
+import ./days { Day }
+import ./readings { Reading }
+
+// The file is missing, is too short, or doesn't have the checksum that the catalog has.
+pub data DamagedDay { day: Day }
+
+// The lines to write after the part of a day's file that's confirmed, and its extent with them.
+pub data Addition { day: Day, start: Size, lines: List<u8>, extent: Extent }
+
+fn path(folder: Path, day: Day) -> Path { "{folder}/{day}.day" }
+
+fn confirmed_bytes(folder: Path, day: Day, extent: Extent) -> List<u8> {
+  if extent.bytes == 0 { return [] }
+  file = io.open(path(folder, day)) catch io.Error { reason: :missing, .. } {
+    fail DamagedDay { day }
+  }
+
+  confirmed = file.read_exact(0, extent.bytes) else fail DamagedDay { day }
+  if crc.crc32(0, confirmed) != extent.checksum { fail DamagedDay { day } }
+  confirmed
+}
+
+// Returns the day's confirmed readings, in order of time and then of flue.
+pub fn load(folder: Path, day: Day, extent: Extent) -> List<Reading> {
+  var loaded = List<Reading>()
+  for line in confirmed_bytes(folder, day, extent).split('\n') {
+    if line.is_empty() { continue }
+    loaded.push(Reading.parse(line) catch _ { fail DamagedDay { day } })
+  }
+
+  loaded.sort_by(reading => (reading.time, reading.flue[..], reading.celsius))
+  loaded
+}
+
+// Leaves out the readings that the day already has, so that a logger can safely send again
+// whatever it has no confirmation for.
+pub fn plan_addition(folder: Path, day: Day, extent: Extent, arrivals: [Reading]) -> Addition {
+  var fresh = Set<List<u8>>()
+  for reading in arrivals { fresh.put(reading.line().into_bytes()) }
+  for line in confirmed_bytes(folder, day, extent).split('\n') { fresh.swap_remove(line) }
+
+  var lines = List<u8>()
+  for line in fresh {
+    lines.extend(line)
+    lines.push('\n')
+  }
+
+  grown = Extent {
+    readings: extent.readings + fresh.size,
+    bytes: extent.bytes + lines.size,
+    checksum: crc.crc32(extent.checksum, lines),
+  }
+
+  Addition { day, start: extent.bytes, lines, extent: grown }
+}
+
+// When this returns, the lines and the file's name are on the disk.
+pub fn append(folder: Path, addition: Addition) {
+  var log = io.open_appender(path(folder, addition.day))
+  log.cut_to(addition.start)
+  log.add(addition.lines)
+  log.sync()
+}
