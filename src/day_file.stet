@@ -3,17 +3,23 @@
 // that is ignored, and needs no parsing.
 import crc
 import io
-import ./catalog { Extent }
+import ./catalog { Catalog, Extent }
 import ./days { Day }
 import ./readings { Reading }
 
 // The file is missing, is too short, or doesn't have the checksum that the catalog has.
 pub data DamagedDay { day: Day }
 
+pub DamagedDay is Shown {
+  fn text(self) -> Text { "the file for {@day} is damaged" }
+}
+
 // The lines to write after the part of a day's file that's confirmed, and its extent with them.
 pub data Addition { day: Day, start: Size, lines: List<u8>, extent: Extent }
 
 fn path(folder: Path, day: Day) -> Path { "{folder}/{day}.day" }
+
+fn day_of(name: Str) -> Day? { Day.read(try name.strip_suffix(".day")) }
 
 fn confirmed_bytes(folder: Path, day: Day, extent: Extent) -> List<u8> {
   if extent.bytes == 0 { return [] }
@@ -65,5 +71,29 @@ pub fn append(folder: Path, addition: Addition) {
   var log = io.open_appender(path(folder, addition.day))
   log.cut_to(addition.start)
   log.add(addition.lines)
+  log.sync()
+}
+
+// Deletes all that the catalog doesn't have: the files of expired days, and what an unfinished
+// `add` wrote. The catalog has to be durable, or a power cut could bring back one that has more.
+pub fn sweep(folder: Path, catalog: Catalog) {
+  for name in io.list_names(folder) {
+    day = day_of(name) else continue
+    if catalog.kept.get(day) is some(extent) {
+      trim(folder, day, extent)
+    } else {
+      io.remove(path(folder, day))
+    }
+  }
+}
+
+fn trim(folder: Path, day: Day, extent: Extent) {
+  stat = io.stat(path(folder, day)) else return
+  if stat.size <= extent.bytes { return }
+
+  // If the file is longer because someone has edited it, its end may have confirmed readings.
+  _ = confirmed_bytes(folder, day, extent) catch DamagedDay(_) { return }
+  var log = io.open_appender(path(folder, day))
+  log.cut_to(extent.bytes)
   log.sync()
 }

@@ -2,7 +2,7 @@
 import cli
 import io
 import settings
-import ./catalog { Limits }
+import ./catalog { Catalog, Limits }
 import ./catalog_file { CatalogProblem }
 import ./day_file { DamagedDay }
 import ./days { Day, Period }
@@ -17,6 +17,7 @@ type Command =
   | limits(NewLimits)  // change the age limit or the quota
   | add(reading: ReadingWords)  // add TIME FLUE CELSIUS, or else such lines from standard input
   | read(first: Day?, last: Day?, ReadFilter)  // print the readings of a day, a period or all days
+  | expire  // delete the oldest days, as the limits require
   | status  // show what the store has
 
 data FirstLimits {
@@ -59,10 +60,13 @@ table Outcome | exit_code: u8 {
   refused     | 1
   bad_input   | 2
   failed      | 3
+  over_quota  | 4
 }
 
+fn warn(message: Str) { io.print_error("flues: {message}") }
+
 fn complain(outcome: Outcome, message: Str) -> Outcome {
-  io.print_error("flues: {message}")
+  warn(message)
   outcome
 }
 
@@ -74,6 +78,11 @@ fn counted(count: Int, noun: Str) -> Text {
 fn print_limits(limits: Limits) {
   Console.print("max age {counted(limits.max_age_days, "day")}")
   Console.print("quota {counted(limits.quota_bytes, "byte")}")
+}
+
+fn print_size(catalog: Catalog) {
+  note = if catalog.excess() is some(excess) { ", over quota by {excess}" } else { "" }
+  Console.print("size {counted(catalog.size(), "byte")}{note}")
 }
 
 fn init(folder: Path, given: FirstLimits) -> Outcome {
@@ -124,18 +133,32 @@ fn add(folder: Path, words: ReadingWords) -> Outcome {
     Console.print("already had {counted(receipt.repeated, "reading")}")
   }
 
-  :done
+  for day, count in receipt.refused {
+    warn("refused {counted(count, "reading")} for {day}, which has expired")
+  }
+
+  if receipt.refused.is_empty() { :done } else { :refused }
 }
 
-fn complain_of_damage(day: Day) -> Outcome { complain(:failed, "the file for {day} is damaged") }
+// Someone who names a period is told of its expired days, lest they pass for days with no readings.
+fn days_to_read(catalog: Catalog, period: Period?) -> List<Day> {
+  wanted = period else return catalog.kept.keys().sorted()
+  (catalog.kept.keys() + catalog.expired.keys()).filter(day => wanted.has(day)).sorted()
+}
 
 fn print_readings(folder: Path, period: Period?, filter: ReadFilter) -> Outcome {
   catalog = catalog_file.load(folder)
-  var outcome = Outcome.done
-  for day in catalog.kept.keys().sorted() {
-    if period is some(wanted) and not wanted.has(day) { continue }
-    loaded = day_file.load(folder, day, catalog.kept[day]) catch DamagedDay(_) {
-      outcome = complain_of_damage(day)
+  var has_damage = false, has_expired = false
+  for day in days_to_read(catalog, period) {
+    found = store.read_day(folder, catalog, day) catch DamagedDay(damage) {
+      warn("{damage}")
+      has_damage = true
+      continue
+    }
+
+    loaded = found else {
+      warn("{day} has expired")
+      has_expired = true
       continue
     }
 
@@ -144,13 +167,26 @@ fn print_readings(folder: Path, period: Period?, filter: ReadFilter) -> Outcome 
     }
   }
 
-  outcome
+  if has_damage { :failed } else if has_expired { :refused } else { :done }
+}
+
+fn expire(folder: Path) -> Outcome {
+  expiry = store.expire(folder, Day.containing(Clock.now()))
+  for day in expiry.days { Console.print("expired {day}") }
+  print_size(expiry.catalog)
+
+  excess = expiry.catalog.excess() else return :done
+  complain(
+    :over_quota,
+    "still over quota by {counted(excess, "byte")}: all that's left is from today on",
+  )
 }
 
 fn status(folder: Path) -> Outcome {
   catalog = catalog_file.load(folder)
   print_limits(catalog.limits)
-  Console.print("size {counted(catalog.size(), "byte")}")
+  print_size(catalog)
+  Console.print("expired {counted(catalog.expired.size, "day")}")
   for day in catalog.kept.keys().sorted() {
     extent = catalog.kept[day]
     Console.print("day {day}: {counted(extent.readings, "reading")}, {extent.bytes} bytes")
@@ -175,6 +211,7 @@ fn run(folder: Path, command: Command) -> Outcome {
     :add(words) => add(folder, words)
     :read(first, last, filter) =>
       print_readings(folder, first.map(day => period_of(day, last)), filter)
+    :expire => expire(folder)
     :status => status(folder)
   }
 }
@@ -184,7 +221,7 @@ fn main() -> u8 {
   outcome = run(options.store.path(), options.command) catch e {
     match e {
       BackwardPeriod(_) => complain(:bad_input, "the last day is before the first")
-      DamagedDay(damaged) => complain_of_damage(damaged.day)
+      DamagedDay(damage) => complain(:failed, "{damage}")
       CatalogProblem(problem) => complain(:failed, problem.message)
       io.Error(error) => complain(:failed, error.unquoted())
     }

@@ -4,6 +4,7 @@ import io
 import ./catalog { Catalog, Extent, Limits }
 import ./catalog_file
 import ./day_file
+import ./days { Day }
 import ./readings { Reading }
 
 pub data FolderNotEmpty {}
@@ -32,7 +33,11 @@ pub fn set_limits(folder: Path, max_age_days: Size?, quota_bytes: Size?) -> Limi
   catalog.limits
 }
 
-pub data Receipt { added: Size = 0, repeated: Size = 0 }
+pub data Receipt {
+  added: Size = 0,
+  repeated: Size = 0,
+  refused: Map<Day, Size> = Map(),  // how many readings came for each day that has expired
+}
 
 // The lines go to the day files first, and count for nothing until the catalog is saved. So a
 // crash keeps the whole batch or none of it, however many days it has.
@@ -41,6 +46,11 @@ pub fn add(folder: Path, batch: [Reading]) -> Receipt {
   var catalog = catalog_file.load(folder)
   var receipt = Receipt {}, additions = List<day_file.Addition>()
   for day, arrivals in batch.group_by(reading => reading.day()) {
+    if catalog.expired.has(day) {
+      receipt.refused[day] = arrivals.size
+      continue
+    }
+
     extent = catalog.kept.get(day) else Extent {}
     addition = day_file.plan_addition(folder, day, extent, arrivals)
     added = addition.extent.readings - extent.readings
@@ -56,6 +66,33 @@ pub fn add(folder: Path, batch: [Reading]) -> Receipt {
   // after its catalog became visible, and before it was durable.
   catalog_file.save(folder, catalog)
   receipt
+}
+
+// Returns the readings that a day had when this catalog was loaded, or none if it has expired.
+pub fn read_day(folder: Path, catalog: Catalog, day: Day) -> List<Reading>? {
+  if catalog.expired.has(day) { return none }
+  day_file.load(
+    folder,
+    day,
+    catalog.kept.get(day) else Extent {},
+  ) catch day_file.DamagedDay(damage) {
+    // Readers take no lock, so the file may be missing because its day has just expired.
+    if catalog_file.load(folder).expired.has(day) { return none }
+    fail damage
+  }
+}
+
+pub data Expiry { days: List<Day>, catalog: Catalog }
+
+// The days are gone once the catalog is saved. If a crash then leaves their files behind, nothing
+// reads them, and the next expiry deletes them.
+pub fn expire(folder: Path, today: Day) -> Expiry {
+  _lock = lock(folder)
+  var catalog = catalog_file.load(folder)
+  days = catalog.expire(today)
+  catalog_file.save(folder, catalog)
+  day_file.sweep(folder, catalog)
+  Expiry { days, catalog }
 }
 
 // Writers take turns. Readers need no lock, since the catalog is replaced in one step.
