@@ -1,4 +1,5 @@
 // Calendar days in UTC, which are the unit of storage, expiry and holds.
+import bytes { Bytes }
 import time
 
 // The number of days since 1970-01-01, within the years 0 to 9999.
@@ -18,6 +19,14 @@ pub Day is FromText {
 
 // The days from first to last, including both.
 pub data Period { first: Day, last: Day }
+
+pub Period is Bytes
+
+pub Period is Shown {
+  fn text(self) -> Text {
+    if @first == @last { "{@first}" } else { "{@first} to {@last}" }
+  }
+}
 
 pub fn Period.has(self, day: Day) -> Bool { @first <= day <= @last }
 

@@ -2,7 +2,7 @@
 import cli
 import io
 import settings
-import ./catalog { Catalog, Limits }
+import ./catalog { AlreadyExpired, Catalog, Hold, Limits, NoSuchHold }
 import ./catalog_file { CatalogProblem }
 import ./day_file { DamagedDay }
 import ./days { Day, Period }
@@ -17,6 +17,8 @@ type Command =
   | limits(NewLimits)  // change the age limit or the quota
   | add(reading: ReadingWords)  // add TIME FLUE CELSIUS, or else such lines from standard input
   | read(first: Day?, last: Day?, ReadFilter)  // print the readings of a day, a period or all days
+  | hold(name: Name, first: Day, last: Day?)  // protect a day or a period from expiry
+  | release(name: Name)  // remove the holds that have this name
   | expire  // delete the oldest days, as the limits require
   | status  // show what the store has
 
@@ -170,6 +172,24 @@ fn print_readings(folder: Path, period: Period?, filter: ReadFilter) -> Outcome 
   if has_damage { :failed } else if has_expired { :refused } else { :done }
 }
 
+fn place_hold(folder: Path, hold: Hold) -> Outcome {
+  store.place_hold(folder, hold) catch AlreadyExpired(gone) {
+    return complain(:refused, "nothing was held: {gone.day} has expired")
+  }
+
+  Console.print("held {hold.period} for {hold.name}")
+  :done
+}
+
+fn release(folder: Path, name: Name) -> Outcome {
+  store.release(folder, name) catch NoSuchHold(_) {
+    return complain(:refused, "there's no hold named {name}")
+  }
+
+  Console.print("released {name}")
+  :done
+}
+
 fn expire(folder: Path) -> Outcome {
   expiry = store.expire(folder, Day.containing(Clock.now()))
   for day in expiry.days { Console.print("expired {day}") }
@@ -178,7 +198,7 @@ fn expire(folder: Path) -> Outcome {
   excess = expiry.catalog.excess() else return :done
   complain(
     :over_quota,
-    "still over quota by {counted(excess, "byte")}: all that's left is from today on",
+    "still over quota by {counted(excess, "byte")}: what's left is held, or from today on",
   )
 }
 
@@ -187,9 +207,11 @@ fn status(folder: Path) -> Outcome {
   print_limits(catalog.limits)
   print_size(catalog)
   Console.print("expired {counted(catalog.expired.size, "day")}")
+  for hold in catalog.holds { Console.print("hold {hold.name}: {hold.period}") }
   for day in catalog.kept.keys().sorted() {
     extent = catalog.kept[day]
-    Console.print("day {day}: {counted(extent.readings, "reading")}, {extent.bytes} bytes")
+    note = if catalog.is_held(day) { ", held" } else { "" }
+    Console.print("day {day}: {counted(extent.readings, "reading")}, {extent.bytes} bytes{note}")
   }
 
   :done
@@ -211,6 +233,8 @@ fn run(folder: Path, command: Command) -> Outcome {
     :add(words) => add(folder, words)
     :read(first, last, filter) =>
       print_readings(folder, first.map(day => period_of(day, last)), filter)
+    :hold(name, first, last) => place_hold(folder, Hold { name, period: period_of(first, last) })
+    :release(name) => release(folder, name)
     :expire => expire(folder)
     :status => status(folder)
   }

@@ -190,7 +190,7 @@ test "the quota takes neither today nor a later day" with scenarios {
     set_clock("2027-01-02T12:00:00Z")
     expect flues("expire") == complaint(
       4,
-      "still over quota by 70 bytes: all that's left is from today on",
+      "still over quota by 70 bytes: what's left is held, or from today on",
       stdout: "expired 2027-01-01\nsize 70 bytes, over quota by 70\n",
     )
   })
@@ -246,5 +246,67 @@ test "whatever fails, expiry happens whole or not at all" with scenarios {
   with_store("--max-age 3 --quota 1M", () => {
     _ = output_of("add", "{jan_1}{jan_2}{jan_3}")
     check_all_or_nothing("s expire", reads: ["s status", "s read"])
+  })
+}
+
+test "a held day outlasts both limits and takes late readings, until it's released" with scenarios {
+  with_store("--max-age 0 --quota 50", () => {
+    _ = output_of("add", "{jan_1}{jan_2}{jan_3}")
+    expect output_of("hold audit 2027-01-01") == "held 2027-01-01 for audit\n"
+    expect output_of("expire") == "expired 2027-01-02\nexpired 2027-01-03\nsize 35 bytes\n"
+
+    _ = output_of("add", late_jan_1)
+    expect flues("expire") == complaint(
+      4,
+      "still over quota by 20 bytes: what's left is held, or from today on",
+      stdout: "size 70 bytes, over quota by 20\n",
+    )
+    expect output_of("read") == "{jan_1}{late_jan_1}"
+
+    expect output_of("release audit") == "released audit\n"
+    expect output_of("expire") == "expired 2027-01-01\nsize 0 bytes\n"
+  })
+}
+
+test "a day stays held until all of its holds are released" with scenarios {
+  with_store("--max-age 0 --quota 1M", () => {
+    // These days have no readings yet.
+    _ = output_of("hold ann 2027-01-01 2027-01-02")
+    _ = output_of("hold bob 2027-01-02")
+    _ = output_of("hold bob 2027-01-02")
+    _ = output_of("hold bob 2027-01-03 9999-12-31")
+    _ = output_of("add", "{jan_1}{jan_2}{jan_3}")
+
+    _ = output_of("release ann")
+    expect flues("release ann") == complaint(1, "there's no hold named ann")
+    _ = output_of("expire")
+    expect output_of("status").ends_with("""
+      expired 1 day
+      hold bob: 2027-01-02
+      hold bob: 2027-01-03 to 9999-12-31
+      day 2027-01-02: 1 reading, 35 bytes, held
+      day 2027-01-03: 1 reading, 35 bytes, held
+
+      """)
+  })
+}
+
+test "a hold that can't be honored in full is refused" with scenarios {
+  with_store("--max-age 3 --quota 1M", () => {
+    _ = output_of("add", "{jan_1}{jan_2}{jan_3}")
+    _ = output_of("expire")
+    expect flues("hold audit 2027-01-01 2027-01-03")
+      == complaint(1, "nothing was held: 2027-01-02 has expired")
+    expect flues("hold audit 2027-01-04 2027-01-03")
+      == complaint(2, "the last day is before the first")
+    expect not output_of("status").contains("audit")
+  })
+}
+
+test "whatever fails, a hold or a limit is changed whole or not at all" with scenarios {
+  with_store(roomy, () => {
+    _ = output_of("hold ann 2027-01-01")
+    command = each("hold bob 2027-01-01 2027-01-02", "release ann", "limits --max-age 1 --quota 1")
+    check_all_or_nothing("s {command}", reads: ["s status"])
   })
 }

@@ -1,11 +1,15 @@
 // The storage engine: each operation on a store's folder, with its steps in a crash-safe order.
+//
+// An operation that writes saves the catalog even if nothing in it has changed. An earlier run may
+// have been killed after its catalog became visible and before it was durable, and this run is
+// about to confirm what that one did.
 import file_trees
 import io
-import ./catalog { Catalog, Extent, Limits }
+import ./catalog { Catalog, Extent, Hold, Limits }
 import ./catalog_file
 import ./day_file
 import ./days { Day }
-import ./readings { Reading }
+import ./readings { Name, Reading }
 
 pub data FolderNotEmpty {}
 
@@ -22,15 +26,20 @@ pub fn create(folder: Path, limits: Limits) {
 
 // Changes the limits that are given, and returns them all.
 pub fn set_limits(folder: Path, max_age_days: Size?, quota_bytes: Size?) -> Limits {
-  _lock = lock(folder)
-  var catalog = catalog_file.load(folder)
-  catalog.set_limits(Limits {
+  changed = change_catalog(folder, (edit catalog) => catalog.set_limits(Limits {
     max_age_days: max_age_days else catalog.limits.max_age_days,
     quota_bytes: quota_bytes else catalog.limits.quota_bytes,
-  })
+  }))
 
-  catalog_file.save(folder, catalog)
-  catalog.limits
+  changed.limits
+}
+
+pub fn place_hold(folder: Path, hold: Hold) {
+  _ = change_catalog(folder, (edit catalog) => catalog.place_hold(hold))
+}
+
+pub fn release(folder: Path, name: Name) {
+  _ = change_catalog(folder, (edit catalog) => catalog.release(name))
 }
 
 pub data Receipt {
@@ -62,8 +71,6 @@ pub fn add(folder: Path, batch: [Reading]) -> Receipt {
 
   for addition in additions { day_file.append(folder, addition) }
 
-  // This is needed even if nothing is new. The run that added these readings may have been killed
-  // after its catalog became visible, and before it was durable.
   catalog_file.save(folder, catalog)
   receipt
 }
@@ -93,6 +100,14 @@ pub fn expire(folder: Path, today: Day) -> Expiry {
   catalog_file.save(folder, catalog)
   day_file.sweep(folder, catalog)
   Expiry { days, catalog }
+}
+
+fn change_catalog<E>(folder: Path, change: fn(edit Catalog) fails E) -> Catalog {
+  _lock = lock(folder)
+  var catalog = catalog_file.load(folder)
+  change(edit catalog)
+  catalog_file.save(folder, catalog)
+  catalog
 }
 
 // Writers take turns. Readers need no lock, since the catalog is replaced in one step.
