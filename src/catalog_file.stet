@@ -6,6 +6,7 @@ import io
 import ./catalog { Catalog }
 
 const checksum_size = 4
+const block_size = 4096
 
 pub table CatalogProblem | message: Str {
   missing                | "there's no store in that folder: it has no catalog"
@@ -33,7 +34,23 @@ pub fn load(folder: Path) -> Catalog {
 }
 
 // When this returns, the catalog survives a kill and a power cut.
-pub fn save(folder: Path, catalog: Catalog) { io.save("{folder}/catalog", encode(catalog)) }
+pub fn save(folder: Path, catalog: Catalog) {
+  encoded = encode(catalog)
+  io.save("{folder}/catalog", encoded) catch io.Error { reason: :full, .. } {
+    io.remove("{folder}/reserve")
+    io.save("{folder}/catalog", encoded)
+  }
+}
+
+// Expiry has to save a catalog before it can delete anything, so a full disk would stay full. The
+// reserve is a file that `save` can give up then. It has room for this catalog and a few holds.
+pub fn keep_reserve(folder: Path, catalog: Catalog) {
+  wanted = encode(catalog).size.round_up(block_size) + block_size
+  if io.stat("{folder}/reserve") is some(stat) and stat.size >= wanted { return }
+
+  // A disk that compresses would keep no room for zeros.
+  io.save("{folder}/reserve", Random.bytes(wanted))
+}
 
 test "a catalog reads back, unless a byte has changed" (catalog: Catalog, at: Size, flip: u8) {
   var saved = encode(catalog)

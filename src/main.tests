@@ -1,8 +1,8 @@
 // These tests run the real main on a simulated machine.
 import time
 import server/scenarios {
-  CommandResult, check_all_or_nothing, checkpoint, move_clock, read_file, remove_file, run_command,
-  write_file,
+  CommandResult, check_all_or_nothing, checkpoint, main_host, move_clock, read_file, remove_file,
+  run_command, write_file,
 }
 
 fn set_clock(timestamp: Str) {
@@ -308,5 +308,19 @@ test "whatever fails, a hold or a limit is changed whole or not at all" with sce
     _ = output_of("hold ann 2027-01-01")
     command = each("hold bob 2027-01-01 2027-01-02", "release ann", "limits --max-age 1 --quota 1")
     check_all_or_nothing("s {command}", reads: ["s status"])
+  })
+}
+
+test "on a full disk, readings are turned away, but holds and expiry still work" with scenarios {
+  with_store("--max-age 3 --quota 1M", () => {
+    _ = output_of("add", "{jan_1}{jan_2}{jan_3}")
+    main_host().edit_disk((edit disk) => disk.free_bytes = 0)
+    large_batch = List.filled_by(1000, n => "2027-01-04T08:00:00Z north {n}\n").join("")
+
+    expect flues("add", large_batch).exit_code == 3
+    _ = output_of("hold audit 2027-01-01")
+    expect flues("add", large_batch).exit_code == 3
+    expect output_of("expire") == "expired 2027-01-02\nsize 70 bytes\n"
+    expect output_of("read") == "{jan_1}{jan_3}"
   })
 }

@@ -69,6 +69,8 @@ pub fn add(folder: Path, batch: [Reading]) -> Receipt {
     if added > 0 { additions.push(addition) }
   }
 
+  // This comes first, so that readings never take the room that expiry needs.
+  catalog_file.keep_reserve(folder, catalog)
   for addition in additions { day_file.append(folder, addition) }
 
   catalog_file.save(folder, catalog)
