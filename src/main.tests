@@ -1,9 +1,11 @@
 // These tests run the real main on a simulated machine.
+import tasks
 import time
 import server/scenarios {
-  CommandResult, check_all_or_nothing, checkpoint, main_host, move_clock, read_file, remove_file,
-  run_command, write_file,
+  CommandResult, check_all_or_nothing, check_concurrent, checkpoint, main_host, move_clock,
+  power_loss, read_file, remove_file, run_command, write_file,
 }
+import ./model { Model, Step }
 
 fn set_clock(timestamp: Str) {
   moment = time.parse(timestamp) else panic("that's a time")
@@ -322,5 +324,97 @@ test "on a full disk, readings are turned away, but holds and expiry still work"
     expect flues("add", large_batch).exit_code == 3
     expect output_of("expire") == "expired 2027-01-02\nsize 70 bytes\n"
     expect output_of("read") == "{jan_1}{jan_3}"
+  })
+}
+
+fn perform(step: Step) -> CommandResult {
+  match step {
+    :add(batch) => flues("add", batch.map(((day, hour)) => model.line(day, hour)).join(""))
+    :hold(inspector, first, last) => flues("hold {inspector} 2027-01-0{first} 2027-01-0{last}")
+    :release(inspector) => flues("release {inspector}")
+    :set_limits(max_age, quota) => flues("limits --max-age {max_age} --quota {quota}")
+    :expire_on(today) => {
+      set_clock("2027-01-0{today}T12:00:00Z")
+      flues("expire")
+    }
+  }
+}
+
+test "the store matches a model, with a power cut after each command" (steps: List<Step>)
+    with scenarios {
+  with_store("--max-age 3 --quota 105", () => {
+    var expected = Model { max_age: 3, quota: 105 }
+    for step in steps {
+      expect perform(step).exit_code == expected.apply(step)
+      power_loss()
+      expect output_of("read") == expected.listing()
+    }
+  })
+}
+
+test "whatever fails in a day's work, all that was confirmed still holds" with scenarios {
+  with_store("--max-age 3 --quota 1M", () => {
+    _ = output_of("add", "{jan_1}{jan_2}{jan_3}")
+    (hold, expiry, late) = simulate(
+      () => (
+        flues("hold audit 2027-01-01"),
+        flues("expire"),
+        flues("add", "{late_jan_1}{late_jan_2}"),
+      )
+    )
+    power_loss()
+
+    stored = output_of("read")
+    if hold.exit_code == 0 {
+      expect stored.starts_with(jan_1)
+      expect output_of("status").contains("hold audit: 2027-01-01\n")
+      if late.exit_code is 0 | 1 { expect stored.contains(late_jan_1) }
+    }
+
+    // January 2 is either there and takes readings, or is all gone and refuses them.
+    is_gone = not stored.contains("2027-01-02")
+    if expiry.exit_code == 0 or late.exit_code == 1 { expect is_gone }
+    expect is_gone or stored.contains(jan_2)
+    expect flues("add", late_jan_2).exit_code == if is_gone { 1 } else { 0 }
+
+    _ = output_of("expire")
+    expect read_file("s/2027-01-02.day") is none
+    expect output_of("read").ends_with(jan_3)
+  })
+}
+
+table Concurrent | arguments: Str {
+  add_late       | "s add 2027-01-01T09:00:00Z south 171"
+  add_other      | "s add 2027-01-01T10:00:00Z south 172"
+  hold           | "s hold bob 2027-01-01"
+  release        | "s release ann"
+  limits         | "s limits --max-age 30"
+  expire         | "s expire"
+  read           | "s read 2027-01-01"
+}
+
+test "two commands at once act as if one ran after the other" with scenarios {
+  set_time_limit(120s)
+  with_store("--max-age 3 --quota 1M", () => {
+    _ = output_of("add", "{jan_1}{jan_2}")
+    _ = output_of("hold ann 2027-01-02")
+    (first, second) = (each(Concurrent.all), each(Concurrent.all))
+    check_concurrent(first.arguments, second.arguments, reads: ["s status", "s read"])
+  })
+}
+
+test "when a hold races an expiry and a late reading, a confirmed hold keeps its day"
+    with scenarios {
+  with_store("--max-age 3 --quota 1M", () => {
+    _ = output_of("add", jan_1)
+    commands = ["hold audit 2027-01-01", "expire", "add {late_jan_1.trim()}"]
+    ran = simulate(only: [:slow], () => tasks.map(commands, command => flues(command)))
+
+    expect ran[1].exit_code == 0
+    if ran[0].exit_code == 0 {
+      expect ran[2].exit_code == 0 and output_of("read") == "{jan_1}{late_jan_1}"
+    } else {
+      expect ran[0].exit_code == 1 and output_of("read") == ""
+    }
   })
 }
