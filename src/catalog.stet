@@ -22,6 +22,29 @@ pub type Catalog {
   pub readonly expired: Set<Day> = Set(),
   pub readonly holds: List<Hold> = [],
 }
+  // A held day is never expired.
+  // allow(slow-guard): a store has one entry for each expired day, and few holds.
+  claim every day in @expired {
+    every hold in @holds { day < hold.period.first or day > hold.period.last }
+  }
+
+  // A day that has expired has no readings, and stays expired.
+  claim every day in @expired { not @kept.has(day) }
+  claim every method {
+    every day in old @expired { @expired.has(day) }
+  }
+
+  // A day's readings leave the catalog only when it expires.
+  claim every method {
+    every day, extent in old @kept {
+      @expired.has(day) or (@kept.get(day) is some(now) and now.bytes >= extent.bytes)
+    }
+  }
+
+  // Only a release removes a hold.
+  claim every method except [release] {
+    every hold in old @holds { @holds.has(hold) }
+  }
 
 pub Catalog is Bytes { is_saved = true }
 
@@ -29,16 +52,27 @@ pub fn Catalog.new(limits: Limits) -> Catalog { Catalog { limits } }
 
 pub fn Catalog.set_limits(edit self, limits: Limits) { @limits = limits }
 
+spec fn total_bytes(kept: Map<Day, Extent>) -> Int { kept.values().sum(extent => extent.bytes) }
+
+// Whether the day is over, and no hold covers it.
+spec fn may_go(day: Day, today: Day, holds: [Hold]) -> Bool {
+  day < today and every hold in holds { day < hold.period.first or day > hold.period.last }
+}
+
 pub fn Catalog.size(self) -> Int { @kept.values().sum(extent => extent.bytes) }
 
 // Returns how many bytes the store is over its quota by, or none if it fits.
 pub fn Catalog.excess(self) -> Int? {
+  claim (result is not none) == (total_bytes(@kept) > @limits.quota_bytes)
+
   excess = @size() - @limits.quota_bytes
   if excess > 0 { excess } else { none }
 }
 
 pub fn Catalog.record(edit self, day: Day, extent: Extent) {
-  require not @expired.has(day)
+  proved require not @expired.has(day)
+  proved require if @kept.get(day) is some(before) { extent.bytes >= before.bytes }
+  claim @kept.get(day) == extent
 
   @kept[day] = extent
 }
@@ -47,6 +81,9 @@ pub fn Catalog.is_held(self, day: Day) -> Bool { @holds.any(hold => hold.period.
 
 // A hold promises all of its days, so it's refused if one has gone. It names the latest of those.
 pub fn Catalog.place_hold(edit self, hold: Hold) {
+  claim fails == any day in old @expired { hold.period.first <= day <= hold.period.last }
+  claim if succeeds { @holds.has(hold) }
+
   if @expired.keys().filter(day => hold.period.has(day)).max() is some(day) {
     fail AlreadyExpired { day }
   }
@@ -55,6 +92,8 @@ pub fn Catalog.place_hold(edit self, hold: Hold) {
 }
 
 pub fn Catalog.release(edit self, name: Name) {
+  claim every hold in old @holds { @holds.has(hold) == (hold.name != name) }
+
   if not @holds.any(hold => hold.name == name) { fail NoSuchHold {} }
   @holds.retain(hold => hold.name != name)
 }
@@ -66,8 +105,61 @@ fn Limits.is_too_old(self, day: Day, today: Day) -> Bool { Int(today) - Int(day)
 
 // Expires the days that the limits call for, and returns them, oldest first.
 pub fn Catalog.expire(edit self, today: Day) -> List<Day> {
+  spec oldest_allowed = Int(today) - (old @limits).max_age_days
+  spec quota = (old @limits).quota_bytes
+
+  // Held days, today and later days are left exactly as they were.
+  claim every day, extent in old @kept {
+    if not may_go(day, today, @holds) { @kept.get(day) == extent }
+  }
+
+  // The result has just the days that have now expired.
+  claim every day: Day {
+    result.has(day) == ((old @kept).has(day) and @expired.has(day))
+  }
+
+  // Any other day is left only if it's within the age limit and the store fits its quota.
+  claim every day, _ in @kept {
+    if may_go(day, today, @holds) { Int(day) >= oldest_allowed and total_bytes(@kept) <= quota }
+  }
+
+  // The oldest go first.
+  claim every day, _ in @kept {
+    if may_go(day, today, @holds) {
+      every expired in result { expired < day }
+    }
+  }
+
+  // No day goes without need: it was too old, or the store wouldn't fit with it.
+  claim if result.last() is some(newest) {
+    Int(newest) < oldest_allowed
+      or ((old @kept).get(newest) is some(extent) and total_bytes(@kept) + extent.bytes > quota)
+  }
+
+  claim result.is_sorted()
+
   var size = @size(), gone = List<Day>()
-  for day in @kept.keys().sorted() {
+  days = @kept.keys().sorted()
+  for at, day in days {
+    invariant size == total_bytes(@kept)
+    invariant every left, _ in @kept {
+      days[at..].has(left)
+        or not may_go(left, today, @holds)
+        or (Int(left) >= oldest_allowed
+          and size <= quota
+          and (every expired in gone { expired < left })
+          and every later in days[at..] { later > left })
+    }
+
+    invariant every expired in gone {
+      every later in days[at..] { expired < later }
+    }
+
+    invariant if gone.last() is some(newest) {
+      Int(newest) < oldest_allowed
+        or ((old @kept).get(newest) is some(extent) and size + extent.bytes > quota)
+    }
+
     if @is_protected(day, today) { continue }
     if @limits.is_too_old(day, today) or size > @limits.quota_bytes {
       size -= @kept[day].bytes
