@@ -77,15 +77,20 @@ pub fn append(folder: Path, addition: Addition) {
 // Deletes all that the catalog doesn't have: the files of expired days, and what an unfinished
 // `add` wrote. The catalog has to be durable, or a power cut could bring back one that has more.
 pub fn sweep(folder: Path, catalog: Catalog) {
+  claim before delete(_, day) { not catalog.kept.has(day) }
+  claim never uses io.remove except [delete]
+
   for name in io.list_names(folder) {
     day = day_of(name) else continue
     if catalog.kept.get(day) is some(extent) {
       trim(folder, day, extent)
     } else {
-      io.remove(path(folder, day))
+      delete(folder, day)
     }
   }
 }
+
+fn delete(folder: Path, day: Day) { io.remove(path(folder, day)) }
 
 fn trim(folder: Path, day: Day, extent: Extent) {
   stat = io.stat(path(folder, day)) else return

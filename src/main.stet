@@ -9,6 +9,9 @@ import ./days { Day, Period }
 import ./readings { Name, Reading }
 import ./store
 
+// Only expiry deletes a day's file.
+claim never uses day_file.sweep except [store.expire]
+
 // Keeps flue temperatures in daily files, and expires them by age and quota unless they're held.
 data Options { store: cli.File, command: Command }
 

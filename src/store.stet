@@ -35,6 +35,11 @@ pub fn set_limits(folder: Path, max_age_days: Size?, quota_bytes: Size?) -> Limi
 }
 
 pub fn place_hold(folder: Path, hold: Hold) {
+  // A hold is confirmed only once a catalog that has it is durable.
+  claim if succeeds {
+    last catalog_file.save(_, saved) returned _ and saved.holds.has(hold)
+  }
+
   _ = change_catalog(folder, (edit catalog) => catalog.place_hold(hold))
 }
 
@@ -51,6 +56,16 @@ pub data Receipt {
 // The lines go to the day files first, and count for nothing until the catalog is saved. So a
 // crash keeps the whole batch or none of it, however many days it has.
 pub fn add(folder: Path, batch: [Reading]) -> Receipt {
+  // Nothing is written for a day that has expired.
+  claim before day_file.append(_, addition) {
+    last catalog_file.load(_) returned loaded and not loaded.expired.has(addition.day)
+  }
+
+  // The catalog is saved last, and only if all the lines are on the disk.
+  claim before day_file.append(_, _) { catalog_file.save never called }
+  claim before catalog_file.save(_, _) { day_file.append never failed }
+  claim if succeeds { catalog_file.save returned _ }
+
   _lock = lock(folder)
   var catalog = catalog_file.load(folder)
   var receipt = Receipt {}, additions = List<day_file.Addition>()
@@ -80,11 +95,8 @@ pub fn add(folder: Path, batch: [Reading]) -> Receipt {
 // Returns the readings that a day had when this catalog was loaded, or none if it has expired.
 pub fn read_day(folder: Path, catalog: Catalog, day: Day) -> List<Reading>? {
   if catalog.expired.has(day) { return none }
-  day_file.load(
-    folder,
-    day,
-    catalog.kept.get(day) else Extent {},
-  ) catch day_file.DamagedDay(damage) {
+  extent = catalog.kept.get(day) else Extent {}
+  day_file.load(folder, day, extent) catch day_file.DamagedDay(damage) {
     // Readers take no lock, so the file may be missing because its day has just expired.
     if catalog_file.load(folder).expired.has(day) { return none }
     fail damage
@@ -96,6 +108,11 @@ pub data Expiry { days: List<Day>, catalog: Catalog }
 // The days are gone once the catalog is saved. If a crash then leaves their files behind, nothing
 // reads them, and the next expiry deletes them.
 pub fn expire(folder: Path, today: Day) -> Expiry {
+  // No file is deleted until the catalog that expires its day is durable.
+  claim before day_file.sweep(_, swept) {
+    last catalog_file.save(_, saved) returned _ and identical(saved, swept)
+  }
+
   _lock = lock(folder)
   var catalog = catalog_file.load(folder)
   days = catalog.expire(today)
