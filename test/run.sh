@@ -24,3 +24,23 @@ expect_text err "there's no store"
 expect_exit 0 init --max-age 30 --quota 1M
 expect_exit 0 status
 expect_text out "quota 1048576 bytes"
+
+days_ago() { date -u -d "$1 days ago" +%F; }
+held=$(days_ago 50)
+old=$(days_ago 40)
+recent=$(days_ago 10)
+
+for day in "$held" "$old" "$recent"; do expect_exit 0 add "${day}T08:00:00Z" north 181.5; done
+expect_exit 0 hold audit "$held"
+expect_exit 0 expire
+expect_text out "expired $old"
+test ! -e "store/$old.day"
+
+expect_exit 1 add "${old}T09:00:00Z" north 180
+expect_exit 0 add "${held}T09:00:00Z" north -4
+
+expect_exit 0 limits --quota 10
+expect_exit 4 expire
+expect_text err "still over quota"
+expect_exit 0 read
+printf '%s\n' "${held}T08:00:00.000Z north 181.5" "${held}T09:00:00.000Z north -4" | diff - out
