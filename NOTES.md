@@ -22,3 +22,22 @@ SPEC.md is silent on these. Each has the answer that the program gives today.
 5. Expiry takes the oldest days first, and only those that the age limit or the quota calls for.
 6. If expiry leaves the store over quota, I'm told.
 7. I'm never shown a reading that nobody added, such as half of one or a damaged one.
+
+## Other rules
+- A time is in RFC 3339 with an offset, and is kept to the microsecond. It may be in the future. A
+  temperature is any finite number, kept as a 64-bit float. A flue's or a hold's name is one word.
+- `add` reads all of its input before it stores any, so a logger runs it once for each batch. It
+  skips blank lines, and one malformed line stops the whole batch.
+- A reading with the same time, flue and temperature as a stored one is kept once. If only the
+  temperature differs, both are kept.
+- A hold may cover days that have no readings yet. A name may have several periods, and `release`
+  removes them all. A day stays held while any hold covers it.
+- If any day of a hold has expired, none of its days is held.
+- `read` prints in order of time, and then of flue. If its period has expired days, it prints the
+  rest, names those days and exits with 1. So it does for a day that expires while it runs.
+- Commands that write wait for each other. `read` and `status` hold nobody up, and so may show a
+  change just before it's confirmed.
+- A damaged day is skipped by `read`, and fails any batch that has a reading for it, until its file
+  is restored or the day expires. A missing or damaged catalog stops every command.
+- `status` shows when the store is over quota, and still exits with 0. The quota never stops `add`.
+- In a size, K, M and G are powers of 1,024.
