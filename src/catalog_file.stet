@@ -4,6 +4,7 @@ import bytes
 import crc
 import io
 import ./catalog { Catalog }
+import ./locking { LockedFolder }
 
 const checksum_size = 4
 const block_size = 4096
@@ -34,22 +35,22 @@ pub fn load(folder: Path) -> Catalog {
 }
 
 // When this returns, the catalog survives a kill and a power cut.
-pub fn save(folder: Path, catalog: Catalog) {
+pub fn save(folder: LockedFolder, catalog: Catalog) {
   encoded = encode(catalog)
-  io.save("{folder}/catalog", encoded) catch io.Error { reason: :full, .. } {
-    io.remove("{folder}/reserve")
-    io.save("{folder}/catalog", encoded)
+  io.save("{folder.path}/catalog", encoded) catch io.Error { reason: :full, .. } {
+    io.remove("{folder.path}/reserve")
+    io.save("{folder.path}/catalog", encoded)
   }
 }
 
 // Expiry has to save a catalog before it can delete anything, so a full disk would stay full. The
 // reserve is a file that `save` can give up then. It has room for this catalog and a few holds.
-pub fn keep_reserve(folder: Path, catalog: Catalog) {
+pub fn keep_reserve(folder: LockedFolder, catalog: Catalog) {
   wanted = encode(catalog).size.round_up(block_size) + block_size
-  if io.stat("{folder}/reserve") is some(stat) and stat.size >= wanted { return }
+  if io.stat("{folder.path}/reserve") is some(stat) and stat.size >= wanted { return }
 
   // A disk that compresses would keep no room for zeros.
-  io.save("{folder}/reserve", Random.bytes(wanted))
+  io.save("{folder.path}/reserve", Random.bytes(wanted))
 }
 
 test "a catalog reads back, unless a byte has changed" (catalog: Catalog, at: Size, flip: u8) {

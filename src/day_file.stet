@@ -5,6 +5,7 @@ import crc
 import io
 import ./catalog { Catalog, Extent }
 import ./days { Day }
+import ./locking { LockedFolder }
 import ./readings { Reading }
 
 // The file is missing, is too short, or doesn't have the checksum that the catalog has.
@@ -67,8 +68,8 @@ pub fn plan_addition(folder: Path, day: Day, extent: Extent, arrivals: [Reading]
 }
 
 // When this returns, the lines and the file's name are on the disk.
-pub fn append(folder: Path, addition: Addition) {
-  var log = io.open_appender(path(folder, addition.day))
+pub fn append(folder: LockedFolder, addition: Addition) {
+  var log = io.open_appender(path(folder.path, addition.day))
   log.cut_to(addition.start)
   log.add(addition.lines)
   log.sync()
@@ -76,11 +77,11 @@ pub fn append(folder: Path, addition: Addition) {
 
 // Deletes all that the catalog doesn't have: the files of expired days, and what an unfinished
 // `add` wrote. The catalog has to be durable, or a power cut could bring back one that has more.
-pub fn sweep(folder: Path, catalog: Catalog) {
+pub fn sweep(folder: LockedFolder, catalog: Catalog) {
   claim before delete(_, day) { not catalog.kept.has(day) }
   claim never uses io.remove except [delete]
 
-  for name in io.list_names(folder) {
+  for name in io.list_names(folder.path) {
     day = day_of(name) else continue
     if catalog.kept.get(day) is some(extent) {
       trim(folder, day, extent)
@@ -90,15 +91,15 @@ pub fn sweep(folder: Path, catalog: Catalog) {
   }
 }
 
-fn delete(folder: Path, day: Day) { io.remove(path(folder, day)) }
+fn delete(folder: LockedFolder, day: Day) { io.remove(path(folder.path, day)) }
 
-fn trim(folder: Path, day: Day, extent: Extent) {
-  stat = io.stat(path(folder, day)) else return
+fn trim(folder: LockedFolder, day: Day, extent: Extent) {
+  stat = io.stat(path(folder.path, day)) else return
   if stat.size <= extent.bytes { return }
 
   // If the file is longer because someone has edited it, its end may have confirmed readings.
-  _ = confirmed_bytes(folder, day, extent) catch DamagedDay(_) { return }
-  var log = io.open_appender(path(folder, day))
+  _ = confirmed_bytes(folder.path, day, extent) catch DamagedDay(_) { return }
+  var log = io.open_appender(path(folder.path, day))
   log.cut_to(extent.bytes)
   log.sync()
 }

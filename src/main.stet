@@ -6,8 +6,26 @@ import ./catalog { AlreadyExpired, Catalog, Hold, Limits, NoSuchHold }
 import ./catalog_file { CatalogProblem }
 import ./day_file { DamagedDay }
 import ./days { Day, Period }
+import ./locking
 import ./readings { Name, Reading }
 import ./store
+
+// The rules below are about a whole run, so a command that's added later has to keep them too.
+
+// Only these functions change a file, and all but the first two take a LockedFolder.
+claim never uses files except [
+  files.read,
+  io.make_folders,
+  locking.lock,
+  catalog_file.save,
+  catalog_file.keep_reserve,
+  day_file.append,
+  day_file.sweep,
+]
+
+// A run takes the lock just once, and before it loads a catalog. So a catalog that it has loaded
+// is still the store's latest when it writes.
+claim before locking.lock(_) { locking.lock never called and catalog_file.load never called }
 
 // Only expiry deletes a day's file.
 claim never uses day_file.sweep except [store.expire]

@@ -9,6 +9,7 @@ import ./catalog { Catalog, Extent, Hold, Limits }
 import ./catalog_file
 import ./day_file
 import ./days { Day }
+import ./locking
 import ./readings { Name, Reading }
 
 pub data FolderNotEmpty {}
@@ -16,12 +17,12 @@ pub data FolderNotEmpty {}
 // Makes a store in a folder that's new or empty. Any other might be a store that lost its catalog.
 pub fn create(folder: Path, limits: Limits) {
   io.make_folders(folder)
-  _lock = lock(folder)
+  locked = locking.lock(folder)
   if not io.list_names(folder).all(name => file_trees.is_unfinished(name)) {
     fail FolderNotEmpty {}
   }
 
-  catalog_file.save(folder, Catalog(limits))
+  catalog_file.save(locked, Catalog(limits))
 }
 
 // Changes the limits that are given, and returns them all.
@@ -66,7 +67,7 @@ pub fn add(folder: Path, batch: [Reading]) -> Receipt {
   claim before catalog_file.save(_, _) { day_file.append never failed }
   claim if succeeds { catalog_file.save returned _ }
 
-  _lock = lock(folder)
+  locked = locking.lock(folder)
   var catalog = catalog_file.load(folder)
   var receipt = Receipt {}, additions = List<day_file.Addition>()
   for day, arrivals in batch.group_by(reading => reading.day()) {
@@ -85,10 +86,10 @@ pub fn add(folder: Path, batch: [Reading]) -> Receipt {
   }
 
   // This comes first, so that readings never take the room that expiry needs.
-  catalog_file.keep_reserve(folder, catalog)
-  for addition in additions { day_file.append(folder, addition) }
+  catalog_file.keep_reserve(locked, catalog)
+  for addition in additions { day_file.append(locked, addition) }
 
-  catalog_file.save(folder, catalog)
+  catalog_file.save(locked, catalog)
   receipt
 }
 
@@ -113,25 +114,18 @@ pub fn expire(folder: Path, today: Day) -> Expiry {
     last catalog_file.save(_, saved) returned _ and identical(saved, swept)
   }
 
-  _lock = lock(folder)
+  locked = locking.lock(folder)
   var catalog = catalog_file.load(folder)
   days = catalog.expire(today)
-  catalog_file.save(folder, catalog)
-  day_file.sweep(folder, catalog)
+  catalog_file.save(locked, catalog)
+  day_file.sweep(locked, catalog)
   Expiry { days, catalog }
 }
 
 fn change_catalog<E>(folder: Path, change: fn(edit Catalog) fails E) -> Catalog {
-  _lock = lock(folder)
+  locked = locking.lock(folder)
   var catalog = catalog_file.load(folder)
   change(edit catalog)
-  catalog_file.save(folder, catalog)
+  catalog_file.save(locked, catalog)
   catalog
-}
-
-// Writers take turns. Readers need no lock, since the catalog is replaced in one step.
-fn lock(folder: Path) -> io.Lock {
-  io.lock("{folder}/") catch io.Error { reason: :missing, .. } {
-    fail catalog_file.CatalogProblem.missing
-  }
 }
