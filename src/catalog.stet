@@ -28,6 +28,9 @@ pub type Catalog {
     every hold in @holds { day < hold.period.first or day > hold.period.last }
   }
 
+  // A day is kept only once it has a reading.
+  claim every _, extent in @kept { extent.readings > 0 }
+
   // A day that has expired has no readings, and stays expired.
   claim every day in @expired { not @kept.has(day) }
   claim every method {
@@ -38,6 +41,17 @@ pub type Catalog {
   claim every method {
     every day, extent in old @kept {
       @expired.has(day) or (@kept.get(day) is some(now) and now.bytes >= extent.bytes)
+    }
+  }
+
+  // A day expires only by `expire`, and only if it had readings.
+  claim every method except [expire] {
+    every day in @expired { (old @expired).has(day) }
+  }
+
+  claim every method {
+    every day in @expired {
+      (old @expired).has(day) or ((old @kept).get(day) is some(extent) and extent.readings > 0)
     }
   }
 
@@ -71,6 +85,7 @@ pub fn Catalog.excess(self) -> Int? {
 
 pub fn Catalog.record(edit self, day: Day, extent: Extent) {
   proved require not @expired.has(day)
+  proved require extent.readings > 0
   proved require if @kept.get(day) is some(before) { extent.bytes >= before.bytes }
   claim @kept.get(day) == extent
 

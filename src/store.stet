@@ -81,8 +81,10 @@ pub fn add(folder: Path, batch: [Reading]) -> Receipt {
     added = addition.extent.readings - extent.readings
     receipt.added += added
     receipt.repeated += arrivals.size - added
-    catalog.record(day, addition.extent)
-    if added > 0 { additions.push(addition) }
+    if added > 0 {
+      catalog.record(day, addition.extent)
+      additions.push(addition)
+    }
   }
 
   // This comes first, so that readings never take the room that expiry needs.
