@@ -1,5 +1,6 @@
 // The command that drives the store: its arguments, its messages and its exit codes.
 import cli
+import file_trees
 import io
 import settings
 import ./catalog { AlreadyExpired, Catalog, Hold, Limits, NoSuchHold }
@@ -8,6 +9,7 @@ import ./day_file { DamagedDay }
 import ./days { Day, Period }
 import ./locking
 import ./readings { Name, Reading }
+import ./rules
 import ./store
 
 // The rules below are about a whole run, so a command that's added later has to keep them too.
@@ -23,12 +25,53 @@ claim never uses files except [
   day_file.sweep,
 ]
 
-// A run takes the lock just once, and before it loads a catalog. So a catalog that it has loaded
-// is still the store's latest when it writes.
-claim before locking.lock(_) { locking.lock never called and catalog_file.load never called }
+// A run takes the lock just once, and before it looks at the store. So what it has seen is still
+// true when it writes.
+claim before locking.lock(_) {
+  locking.lock never called and catalog_file.load never called and io.list_names never called
+}
+
+// A run saves one catalog at most. It has loaded the one that this replaces, or else has found the
+// folder empty.
+claim before catalog_file.save(folder, _) {
+  catalog_file.save never called
+    and ((last catalog_file.load(source) returned _ and source == folder.path)
+      or (last io.list_names(listed) returned names
+        and listed == folder.path
+        and names.all(name => file_trees.is_unfinished(name))))
+}
+
+claim before catalog_file.save(_, now) {
+  every catalog_file.load(_) returned was {
+    rules.keeps_readings(was, now)
+      and rules.keeps_held_days(was, now)
+      and rules.keeps_expired_days_gone(was, now)
+  }
+}
+
+// A hold stays until the command line says to release its name.
+claim before catalog_file.save(_, now) {
+  every catalog_file.load(_) returned was {
+    every hold in was.holds { now.holds.has(hold) or is_asked(:release(hold.name)) }
+  }
+}
+
+// A day expires only if the command is `expire`, and only if it had readings.
+claim before catalog_file.save(_, now) {
+  every catalog_file.load(_) returned was {
+    every day in now.expired {
+      was.expired.has(day)
+        or (is_asked(:expire) and was.kept.get(day) is some(extent) and extent.readings > 0)
+    }
+  }
+}
 
 // Only expiry deletes a day's file.
 claim never uses day_file.sweep except [store.expire]
+
+spec fn is_asked(command: Command) -> Bool {
+  any cli.read<Options>(_, _, _, _, _) returned options { options.command == command }
+}
 
 // Keeps flue temperatures in daily files, and expires them by age and quota unless they're held.
 data Options { store: cli.File, command: Command }
