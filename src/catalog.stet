@@ -66,10 +66,10 @@ pub fn Catalog.new(limits: Limits) -> Catalog { Catalog { limits } }
 
 pub fn Catalog.set_limits(edit self, limits: Limits) { @limits = limits }
 
-spec fn total_bytes(kept: Map<Day, Extent>) -> Int { kept.values().sum(extent => extent.bytes) }
+pub spec fn total_bytes(kept: Map<Day, Extent>) -> Int { kept.values().sum(extent => extent.bytes) }
 
 // Whether the day is over, and no hold covers it.
-spec fn may_go(day: Day, today: Day, holds: [Hold]) -> Bool {
+pub spec fn may_go(day: Day, today: Day, holds: [Hold]) -> Bool {
   day < today and every hold in holds { day < hold.period.first or day > hold.period.last }
 }
 

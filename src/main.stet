@@ -66,11 +66,35 @@ claim before catalog_file.save(_, now) {
   }
 }
 
+// `expire` takes the days that are due by the clock, under limits that only `limits` changes.
+claim before catalog_file.save(_, now) {
+  every catalog_file.load(_) returned was {
+    not is_asked(:expire)
+      or any Clock.now() returned moment { rules.is_due_expiry(was, now, Day.containing(moment)) }
+  }
+}
+
+claim before catalog_file.save(_, now) {
+  any cli.read<Options>(_, _, _, _, _) returned options { has_asked_limits(now, options.command) }
+}
+
 // Only expiry deletes a day's file.
 claim never uses day_file.sweep except [store.expire]
 
 spec fn is_asked(command: Command) -> Bool {
   any cli.read<Options>(_, _, _, _, _) returned options { options.command == command }
+}
+
+spec fn has_asked_limits(now: Catalog, command: Command) -> Bool {
+  match command {
+    :init(given) =>
+      now.limits.max_age_days == given.max_age and now.limits.quota_bytes == given.quota.bytes
+    :limits(given) => every catalog_file.load(_) returned was {
+      now.limits.max_age_days == (given.max_age else was.limits.max_age_days)
+        and now.limits.quota_bytes == (given.quota?.bytes else was.limits.quota_bytes)
+    }
+    else => every catalog_file.load(_) returned was { now.limits == was.limits }
+  }
 }
 
 // Keeps flue temperatures in daily files, and expires them by age and quota unless they're held.

@@ -1,6 +1,7 @@
 // NOTES.md's rules, as what may differ between one saved catalog and the next. main.stet claims
 // them of every save. They call none of the code that they judge.
-import ./catalog { Catalog }
+import ./catalog { Catalog, may_go, total_bytes }
+import ./days { Day }
 
 // Rule 1. A day's confirmed part never shrinks, until the day expires.
 pub spec fn keeps_readings(was: Catalog, now: Catalog) -> Bool {
@@ -19,4 +20,28 @@ pub spec fn keeps_held_days(was: Catalog, now: Catalog) -> Bool {
 // Rule 4. A day that has expired stays gone.
 pub spec fn keeps_expired_days_gone(was: Catalog, now: Catalog) -> Bool {
   every day in was.expired { now.expired.has(day) and not now.kept.has(day) }
+}
+
+// Rule 5. Expiry takes the oldest days first, and just those that the limits call for.
+pub spec fn is_due_expiry(was: Catalog, now: Catalog, today: Day) -> Bool {
+  oldest_allowed = Int(today) - was.limits.max_age_days
+  room = was.limits.quota_bytes - total_bytes(now.kept)
+
+  // Held days, today and later days stay.
+  (every day, _ in was.kept { may_go(day, today, was.holds) or now.kept.has(day) })
+    // Any other stays only if both limits allow it, and no later day has gone.
+    and (every day, _ in now.kept {
+      if may_go(day, today, was.holds) {
+        Int(day) >= oldest_allowed
+          and room >= 0
+          and every other, _ in was.kept { other < day or now.kept.has(other) }
+      }
+    })
+    // The latest day that went was too old, or there's no room for it.
+    and every day, extent in was.kept {
+      now.kept.has(day)
+        or (any later, _ in was.kept { later > day and not now.kept.has(later) })
+        or Int(day) < oldest_allowed
+        or extent.bytes > room
+    }
 }
