@@ -36,6 +36,8 @@ until the day files fit.
 | 2 | A mistake in the arguments or the input. Nothing has changed. |
 | 3 | There's no store, a file is damaged, or the disk failed. Nothing is confirmed. |
 | 4 | Expiry is done, but the store is still over quota. |
+| 101 | Standard output couldn't be written, as on a full disk. This only takes the place of 0, so the change is confirmed. Standard error says that the output was lost. With any other message, it's a bug. |
+| 141 | Standard output was a closed pipe, as after `\| head`. The change is confirmed, and a refused reading or being over quota is still reported on standard error. |
 
 A command that was killed or exited with 3 has taken effect either fully or not at all, and it's
 safe to run again. NOTES.md has the smaller rules.

@@ -218,13 +218,15 @@ fn add(folder: Path, words: ReadingWords) -> Outcome {
   }
 
   receipt = store.add(folder, batch)
+
+  // The warnings come first, since printing to a closed pipe ends the program.
+  for day, count in receipt.refused {
+    warn("refused {counted(count, "reading")} for {day}, which has expired")
+  }
+
   Console.print("added {counted(receipt.added, "reading")}")
   if receipt.repeated > 0 {
     Console.print("already had {counted(receipt.repeated, "reading")}")
-  }
-
-  for day, count in receipt.refused {
-    warn("refused {counted(count, "reading")} for {day}, which has expired")
   }
 
   if receipt.refused.is_empty() { :done } else { :refused }
@@ -280,14 +282,16 @@ fn release(folder: Path, name: Name) -> Outcome {
 
 fn expire(folder: Path) -> Outcome {
   expiry = store.expire(folder, Day.containing(Clock.now()))
+
+  // The warning comes first, since printing to a closed pipe ends the program.
+  excess = expiry.catalog.excess()
+  if excess is some(bytes) {
+    warn("still over quota by {counted(bytes, "byte")}: what's left is held, or from today on")
+  }
+
   for day in expiry.days { Console.print("expired {day}") }
   print_size(expiry.catalog)
-
-  excess = expiry.catalog.excess() else return :done
-  complain(
-    :over_quota,
-    "still over quota by {counted(excess, "byte")}: what's left is held, or from today on",
-  )
+  if excess is none { :done } else { :over_quota }
 }
 
 fn status(folder: Path) -> Outcome {

@@ -3,7 +3,7 @@ import tasks
 import time
 import server/scenarios {
   CommandResult, check_all_or_nothing, check_concurrent, checkpoint, main_host, move_clock,
-  power_loss, read_file, remove_file, run_command, write_file,
+  power_loss, read_file, remove_file, run_command, start_command, write_file,
 }
 import ./model { Model, Step }
 
@@ -324,6 +324,28 @@ test "on a full disk, readings are turned away, but holds and expiry still work"
     expect flues("add", large_batch).exit_code == 3
     expect output_of("expire") == "expired 2027-01-02\nsize 70 bytes\n"
     expect output_of("read") == "{jan_1}{jan_3}"
+  })
+}
+
+// Runs a command whose output nobody reads, as after `| head`.
+fn with_closed_output(arguments: Str) -> CommandResult {
+  process = start_command("s {arguments}")
+  process.close_output()
+  exit_code = process.wait_for_exit(10s) else panic("the command ends")
+  CommandResult { exit_code, stderr: process.stderr() }
+}
+
+test "a closed pipe loses neither a change nor a warning" with scenarios {
+  with_store("--max-age 30 --quota 0", () => {
+    _ = output_of("add", "{jan_1}{jan_2}")
+    expect with_closed_output("hold audit 2027-01-02") == CommandResult { exit_code: 141 }
+    expect with_closed_output("expire")
+      == complaint(141, "still over quota by 35 bytes: what's left is held, or from today on")
+    expect with_closed_output("add {late_jan_1.trim()}")
+      == complaint(141, "refused 1 reading for 2027-01-01, which has expired")
+
+    power_loss()
+    expect output_of("read") == jan_2
   })
 }
 

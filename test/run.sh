@@ -2,12 +2,14 @@
 # Drives the built program, $PROGRAM, on a real disk and the real clock. It runs in an empty folder.
 set -eu
 
-# Runs a command on the store, saves what it prints in out and err, and checks its exit code.
+output=out
+
+# Runs a command on the store, saves what it prints in $output and err, and checks its exit code.
 expect_exit() {
   expected_code=$1
   shift
   code=0
-  "$PROGRAM" store "$@" > out 2> err || code=$?
+  "$PROGRAM" store "$@" > "$output" 2> err || code=$?
   if [ "$code" != "$expected_code" ]; then
     echo "$*: expected exit code $expected_code, but got $code: $(cat err)"
     exit 1
@@ -44,3 +46,30 @@ expect_exit 4 expire
 expect_text err "still over quota"
 expect_exit 0 read
 printf '%s\n' "${held}T08:00:00.000Z north 181.5" "${held}T09:00:00.000Z north -4" | diff - out
+
+# Lost output turns only an exit code of 0 into 101, and the change is still made.
+output=/dev/full
+expect_exit 101 add "${held}T10:00:00Z" north 7
+expect_text err "couldn't write its standard output"
+expect_exit 101 hold second "$held"
+expect_exit 101 read
+expect_exit 1 add "${old}T09:00:00Z" north 180
+expect_text err "refused 1 reading"
+expect_exit 4 expire
+expect_text err "still over quota"
+
+output=out
+expect_exit 0 status
+expect_text out "hold second: $held"
+expect_text out "day $held: 3 readings"
+
+# The reader of this pipe has gone before the program starts.
+python3 - <<'PYTHON'
+import os, signal, subprocess
+
+reader, writer = os.pipe()
+os.close(reader)
+command = [os.environ["PROGRAM"], "store", "expire"]
+result = subprocess.run(command, stdout=writer, stderr=subprocess.PIPE, text=True)
+assert result.returncode == -signal.SIGPIPE and "still over quota" in result.stderr, result
+PYTHON
