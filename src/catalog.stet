@@ -78,6 +78,7 @@ pub fn Catalog.size(self) -> Int { @kept.values().sum(extent => extent.bytes) }
 // Returns how many bytes the store is over its quota by, or none if it fits.
 pub fn Catalog.excess(self) -> Int? {
   claim (result is not none) == (total_bytes(@kept) > @limits.quota_bytes)
+  claim if result is some(bytes) { bytes == total_bytes(@kept) - @limits.quota_bytes }
 
   excess = @size() - @limits.quota_bytes
   if excess > 0 { excess } else { none }

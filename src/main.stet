@@ -280,7 +280,22 @@ fn release(folder: Path, name: Name) -> Outcome {
   :done
 }
 
+spec fn has_warned_of_quota() -> Bool {
+  any io.print_error(text) returned _ { text.starts_with("flues: still over quota by ") }
+}
+
 fn expire(folder: Path) -> Outcome {
+  // The warning is given just when the saved catalog is over quota, and before any other output.
+  claim before Console.print(_) {
+    last catalog_file.save(_, saved) returned _
+      and rules.is_over_quota(saved) == has_warned_of_quota()
+  }
+
+  claim if succeeds {
+    last catalog_file.save(_, saved) returned _
+      and rules.is_over_quota(saved) == has_warned_of_quota()
+  }
+
   expiry = store.expire(folder, Day.containing(Clock.now()))
 
   // The warning comes first, since printing to a closed pipe ends the program.
@@ -333,6 +348,12 @@ fn run(folder: Path, command: Command) -> Outcome {
 }
 
 fn main() -> u8 {
+  // Unless `expire` fails, it exits with 4 if the saved catalog is over quota, and else with 0.
+  claim not is_asked(:expire)
+    or result == 3
+    or (last catalog_file.save(_, saved) returned _
+      and result == if rules.is_over_quota(saved) { 4 } else { 0 })
+
   options = cli.read<Options>("flues") catch e { return cli.report(e) }
   outcome = run(options.store.path(), options.command) catch e {
     match e {

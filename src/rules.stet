@@ -45,3 +45,7 @@ pub spec fn is_due_expiry(was: Catalog, now: Catalog, today: Day) -> Bool {
         or extent.bytes > room
     }
 }
+
+pub spec fn is_over_quota(catalog: Catalog) -> Bool {
+  total_bytes(catalog.kept) > catalog.limits.quota_bytes
+}
