@@ -129,6 +129,9 @@ pub fn Catalog.expire(edit self, today: Day) -> List<Day> {
     if not may_go(day, today, @holds) { @kept.get(day) == extent }
   }
 
+  // So is every other day that stays.
+  claim every day, extent in @kept { (old @kept).get(day) == extent }
+
   // The result has just the days that have now expired.
   claim every day: Day {
     result.has(day) == ((old @kept).has(day) and @expired.has(day))

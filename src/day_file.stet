@@ -18,6 +18,13 @@ pub DamagedDay is Shown {
 // The lines to write after the part of a day's file that's confirmed, and its extent with them.
 pub data Addition { day: Day, start: Size, lines: List<u8>, extent: Extent }
 
+// Whether the lines go right after this extent, and the new extent covers just it and them.
+pub spec fn Addition.continues(self, extent: Extent) -> Bool {
+  @start == extent.bytes
+    and @extent.bytes == extent.bytes + @lines.size
+    and @extent.checksum == crc.crc32(extent.checksum, @lines)
+}
+
 fn path(folder: Path, day: Day) -> Path { "{folder}/{day}.day" }
 
 fn day_of(name: Str) -> Day? { Day.read(try name.strip_suffix(".day")) }
@@ -48,6 +55,8 @@ pub fn load(folder: Path, day: Day, extent: Extent) -> List<Reading> {
 // Leaves out the readings that the day already has, so that a logger can safely send again
 // whatever it has no confirmation for.
 pub fn plan_addition(folder: Path, day: Day, extent: Extent, arrivals: [Reading]) -> Addition {
+  claim if succeeds { result.day == day and result.continues(extent) }
+
   var fresh = Set<List<u8>>()
   for reading in arrivals { fresh.put(reading.line().into_bytes()) }
   for line in confirmed_bytes(folder, day, extent).split('\n') { fresh.swap_remove(line) }
@@ -67,10 +76,30 @@ pub fn plan_addition(folder: Path, day: Day, extent: Extent, arrivals: [Reading]
   Addition { day, start: extent.bytes, lines, extent: grown }
 }
 
+// Opens a day's file to add to it, and cuts off whatever comes after this many bytes.
+fn open_at(folder: LockedFolder, day: Day, size: Size) -> io.Appender {
+  claim never uses files except [io.open_appender, io.Appender.cut_to]
+  claim before io.open_appender(opened) { opened == path(folder.path, day) }
+  claim before io.Appender.cut_to(_, end) { end == size }
+
+  var log = io.open_appender(path(folder.path, day))
+  log.cut_to(size)
+  log
+}
+
 // When this returns, the lines and the file's name are on the disk.
 pub fn append(folder: LockedFolder, addition: Addition) {
-  var log = io.open_appender(path(folder.path, addition.day))
-  log.cut_to(addition.start)
+  claim never uses files except [open_at, io.Appender.add, io.Appender.sync]
+  claim if succeeds {
+    last io.Appender.sync(log) returned _
+      and log.file.name == path(folder.path, addition.day).display()
+      and log.added == addition.lines
+      and log.size == addition.start + addition.lines.size
+  }
+
+  claim before io.Appender.add(_, _) { io.Appender.sync never called }
+
+  var log = open_at(folder, addition.day, addition.start)
   log.add(addition.lines)
   log.sync()
 }
@@ -91,7 +120,12 @@ pub fn sweep(folder: LockedFolder, catalog: Catalog) {
   }
 }
 
-fn delete(folder: LockedFolder, day: Day) { io.remove(path(folder.path, day)) }
+fn delete(folder: LockedFolder, day: Day) {
+  claim never uses files except [io.remove]
+  claim before io.remove(removed, _) { removed == path(folder.path, day) }
+
+  io.remove(path(folder.path, day))
+}
 
 fn trim(folder: LockedFolder, day: Day, extent: Extent) {
   stat = io.stat(path(folder.path, day)) else return
@@ -99,7 +133,6 @@ fn trim(folder: LockedFolder, day: Day, extent: Extent) {
 
   // If the file is longer because someone has edited it, its end may have confirmed readings.
   _ = confirmed_bytes(folder.path, day, extent) catch DamagedDay(_) { return }
-  var log = io.open_appender(path(folder.path, day))
-  log.cut_to(extent.bytes)
+  var log = open_at(folder, day, extent.bytes)
   log.sync()
 }

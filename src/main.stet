@@ -3,7 +3,7 @@ import cli
 import file_trees
 import io
 import settings
-import ./catalog { AlreadyExpired, Catalog, Hold, Limits, NoSuchHold }
+import ./catalog { AlreadyExpired, Catalog, Extent, Hold, Limits, NoSuchHold }
 import ./catalog_file { CatalogProblem }
 import ./day_file { DamagedDay }
 import ./days { Day, Period }
@@ -14,7 +14,7 @@ import ./store
 
 // The rules below are about a whole run, so a command that's added later has to keep them too.
 
-// Only these functions change a file, and all but the first two take a LockedFolder.
+// Only these functions change a file, and those of catalog_file and day_file take a LockedFolder.
 claim never uses files except [
   files.read,
   io.make_folders,
@@ -22,7 +22,9 @@ claim never uses files except [
   catalog_file.save,
   catalog_file.keep_reserve,
   day_file.append,
-  day_file.sweep,
+  day_file.open_at,
+  day_file.delete,
+  io.Appender.sync,
 ]
 
 // A run takes the lock just once, and before it looks at the store. So what it has seen is still
@@ -42,11 +44,15 @@ claim before catalog_file.save(folder, _) {
 }
 
 claim before catalog_file.save(_, now) {
-  every catalog_file.load(_) returned was {
-    rules.keeps_readings(was, now)
-      and rules.keeps_held_days(was, now)
-      and rules.keeps_expired_days_gone(was, now)
-  }
+  every catalog_file.load(_) returned was { rules.keeps_readings(was, now) }
+}
+
+claim before catalog_file.save(_, now) {
+  every catalog_file.load(_) returned was { rules.keeps_held_days(was, now) }
+}
+
+claim before catalog_file.save(_, now) {
+  every catalog_file.load(_) returned was { rules.keeps_expired_days_gone(was, now) }
 }
 
 // A hold stays until the command line says to release its name.
@@ -75,14 +81,47 @@ claim before catalog_file.save(_, now) {
 }
 
 claim before catalog_file.save(_, now) {
-  any cli.read<Options>(_, _, _, _, _) returned options { has_asked_limits(now, options.command) }
+  last cli.read<Options> returned options and has_asked_limits(now, options.command)
 }
 
-// Only expiry deletes a day's file.
+// A day's file is cut only where its confirmed part ends, by the store's latest catalog. It's never
+// cut after this run has added to it.
+claim before day_file.open_at(folder, day, size) {
+  (every day_file.append(_, earlier) returned _ { earlier.day != day })
+    and if catalog_file.save called {
+      last catalog_file.save(_, saved) returned _ and size == rules.confirmed_size(saved, day)
+    } else {
+      last catalog_file.load(source) returned loaded
+        and source == folder.path
+        and size == rules.confirmed_size(loaded, day)
+    }
+}
+
+// A catalog confirms more of a day only once just those lines are on the disk.
+claim before catalog_file.save(_, now) {
+  every day, extent in now.kept {
+    last catalog_file.load(_) returned was
+      and (was.kept.get(day) == extent or has_appended(was, day, extent))
+  }
+}
+
+// Only expiry deletes a day's file, and only after saving a catalog that doesn't keep that day.
+claim before day_file.delete(_, day) {
+  last catalog_file.save(_, saved) returned _ and not saved.kept.has(day)
+}
+
 claim never uses day_file.sweep except [store.expire]
 
 spec fn is_asked(command: Command) -> Bool {
-  any cli.read<Options>(_, _, _, _, _) returned options { options.command == command }
+  last cli.read<Options> returned options and options.command == command
+}
+
+spec fn has_appended(was: Catalog, day: Day, extent: Extent) -> Bool {
+  any day_file.append(_, addition) returned _ {
+    addition.day == day
+      and addition.extent == extent
+      and addition.continues(was.kept.get(day) else Extent {})
+  }
 }
 
 spec fn has_asked_limits(now: Catalog, command: Command) -> Bool {

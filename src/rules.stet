@@ -3,6 +3,10 @@
 import ./catalog { Catalog, may_go, total_bytes }
 import ./days { Day }
 
+pub spec fn confirmed_size(catalog: Catalog, day: Day) -> Int {
+  if catalog.kept.get(day) is some(extent) { extent.bytes } else { 0 }
+}
+
 // Rule 1. A day's confirmed part never shrinks, until the day expires.
 pub spec fn keeps_readings(was: Catalog, now: Catalog) -> Bool {
   every day, extent in was.kept {

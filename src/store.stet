@@ -7,7 +7,7 @@ import file_trees
 import io
 import ./catalog { Catalog, Extent, Hold, Limits }
 import ./catalog_file
-import ./day_file
+import ./day_file { Addition }
 import ./days { Day }
 import ./locking
 import ./readings { Name, Reading }
@@ -54,6 +54,51 @@ pub data Receipt {
   refused: Map<Day, Size> = Map(),  // how many readings came for each day that has expired
 }
 
+data Plan { receipt: Receipt = Receipt {}, additions: Map<Day, Addition> = Map() }
+
+// Whether `now` is `was` with these additions, and no other change.
+spec fn differs_by(was: Catalog, now: Catalog, additions: Map<Day, Addition>) -> Bool {
+  (every day, addition in additions {
+    addition.day == day
+      and not was.expired.has(day)
+      and addition.continues(was.kept.get(day) else Extent {})
+      and now.kept.get(day) == addition.extent
+  })
+    and (every day: Day { additions.has(day) or now.kept.get(day) == was.kept.get(day) })
+    and now.limits == was.limits
+    and identical(now.expired, was.expired)
+    and identical(now.holds, was.holds)
+}
+
+// Works out what to write for each day, and records that in the catalog. It changes no file.
+fn plan_batch(folder: Path, edit catalog: Catalog, batch: [Reading]) -> Plan {
+  claim if succeeds { differs_by(old catalog, catalog, result.additions) }
+
+  var plan = Plan {}
+  by_day = batch.group_by(reading => reading.day())
+  for day, arrivals in by_day {
+    invariant every planned, _ in plan.additions { not _rest.has(planned) }
+    invariant differs_by(old catalog, catalog, plan.additions)
+
+    if catalog.expired.has(day) {
+      plan.receipt.refused[day] = arrivals.size
+      continue
+    }
+
+    extent = catalog.kept.get(day) else Extent {}
+    addition = day_file.plan_addition(folder, day, extent, arrivals)
+    added = addition.extent.readings - extent.readings
+    plan.receipt.added += added
+    plan.receipt.repeated += arrivals.size - added
+    if added > 0 {
+      catalog.record(day, addition.extent)
+      plan.additions[day] = addition
+    }
+  }
+
+  plan
+}
+
 // The lines go to the day files first, and count for nothing until the catalog is saved. So a
 // crash keeps the whole batch or none of it, however many days it has.
 pub fn add(folder: Path, batch: [Reading]) -> Receipt {
@@ -69,27 +114,18 @@ pub fn add(folder: Path, batch: [Reading]) -> Receipt {
 
   locked = locking.lock(folder)
   var catalog = catalog_file.load(folder)
-  var receipt = Receipt {}, additions = List<day_file.Addition>()
-  for day, arrivals in batch.group_by(reading => reading.day()) {
-    if catalog.expired.has(day) {
-      receipt.refused[day] = arrivals.size
-      continue
-    }
-
-    extent = catalog.kept.get(day) else Extent {}
-    addition = day_file.plan_addition(folder, day, extent, arrivals)
-    added = addition.extent.readings - extent.readings
-    receipt.added += added
-    receipt.repeated += arrivals.size - added
-    if added > 0 {
-      catalog.record(day, addition.extent)
-      additions.push(addition)
-    }
-  }
+  Plan { receipt, additions } = take plan_batch(folder, edit catalog, batch)
 
   // This comes first, so that readings never take the room that expiry needs.
   catalog_file.keep_reserve(locked, catalog)
-  for addition in additions { day_file.append(locked, addition) }
+  for _, addition in additions {
+    invariant every day_file.append(_, done) returned _ { not _rest.has(done.day) }
+    invariant every day, planned in additions {
+      _rest.has(day) or day_file.append(_, planned) returned _
+    }
+
+    day_file.append(locked, addition)
+  }
 
   catalog_file.save(locked, catalog)
   receipt
