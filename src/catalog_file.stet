@@ -14,6 +14,10 @@ pub table CatalogProblem | message: Str {
   damaged                | "the store's catalog is damaged"
 }
 
+fn catalog_path(folder: Path) -> Path { "{folder}/catalog" }
+
+fn reserve_path(folder: Path) -> Path { "{folder}/reserve" }
+
 fn encode(catalog: Catalog) -> List<u8> {
   body = bytes.encode(catalog)
   concat([crc.crc32(0, body).le_bytes(), body])
@@ -26,8 +30,15 @@ fn decode(saved: [u8]) -> Catalog? {
   bytes.try_decode<Catalog>(body)
 }
 
+pub proof fn reads_back(catalog: Catalog) { claim decode(encode(catalog)) == catalog }
+
 pub fn load(folder: Path) -> Catalog {
-  saved = io.read("{folder}/catalog") catch io.Error { reason: :missing, .. } {
+  // It never makes up a catalog, such as an empty one in place of one that's missing or damaged.
+  claim if succeeds {
+    last io.read(path) returned saved and path == catalog_path(folder) and decode(saved) == result
+  }
+
+  saved = io.read(catalog_path(folder)) catch io.Error { reason: :missing, .. } {
     fail CatalogProblem.missing
   }
 
@@ -36,21 +47,32 @@ pub fn load(folder: Path) -> Catalog {
 
 // When this returns, the catalog survives a kill and a power cut.
 pub fn save(folder: LockedFolder, catalog: Catalog) {
+  claim never uses files except [io.save, io.remove]
+  claim before io.save(path, saved, is_durable) {
+    path == catalog_path(folder.path) and saved == encode(catalog) and is_durable
+  }
+
+  claim before io.remove(path) { path == reserve_path(folder.path) }
+  claim if succeeds { last io.save returned _ }
+
   encoded = encode(catalog)
-  io.save("{folder.path}/catalog", encoded) catch io.Error { reason: :full, .. } {
-    io.remove("{folder.path}/reserve")
-    io.save("{folder.path}/catalog", encoded)
+  io.save(catalog_path(folder.path), encoded) catch io.Error { reason: :full, .. } {
+    io.remove(reserve_path(folder.path))
+    io.save(catalog_path(folder.path), encoded)
   }
 }
 
 // Expiry has to save a catalog before it can delete anything, so a full disk would stay full. The
 // reserve is a file that `save` can give up then. It has room for this catalog and a few holds.
 pub fn keep_reserve(folder: LockedFolder, catalog: Catalog) {
+  claim never uses files except [files.read, io.save]
+  claim before io.save(path) { path == reserve_path(folder.path) }
+
   wanted = encode(catalog).size.round_up(block_size) + block_size
-  if io.stat("{folder.path}/reserve") is some(stat) and stat.size >= wanted { return }
+  if io.stat(reserve_path(folder.path)) is some(stat) and stat.size >= wanted { return }
 
   // A disk that compresses would keep no room for zeros.
-  io.save("{folder.path}/reserve", Random.bytes(wanted))
+  io.save(reserve_path(folder.path), Random.bytes(wanted))
 }
 
 test "a catalog reads back, unless a byte has changed" (catalog: Catalog, at: Size, flip: u8) {
