@@ -386,7 +386,24 @@ fn run(folder: Path, command: Command) -> Outcome {
   }
 }
 
+// Whether a catalog has been saved that has what the command asks for.
+spec fn is_confirmed(command: Command) -> Bool {
+  match command {
+    :read(_, _, _) | :status => true
+    :init(_) | :limits(_) | :expire => catalog_file.save returned _
+    :add(_) => last store.add returned receipt and receipt.refused.is_empty()
+    :hold(name, first, last) => last catalog_file.save(_, saved) returned _
+      and saved.holds.has(Hold { name, period: Period { first, last: last else first } })
+    :release(name) => last catalog_file.save(_, saved) returned _
+      and every hold in saved.holds { hold.name != name }
+  }
+}
+
 fn main() -> u8 {
+  claim result != 0
+    or cli.read<Options> failed
+    or (last cli.read<Options> returned options and is_confirmed(options.command))
+
   // Unless `expire` fails, it exits with 4 if the saved catalog is over quota, and else with 0.
   claim not is_asked(:expire)
     or result == 3

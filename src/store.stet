@@ -54,6 +54,12 @@ pub data Receipt {
   refused: Map<Day, Size> = Map(),  // how many readings came for each day that has expired
 }
 
+spec fn Receipt.refuses_just_expired_days(self, batch: [Reading], catalog: Catalog) -> Bool {
+  (every day, _ in @refused { catalog.expired.has(day) }) and every reading in batch {
+    if catalog.expired.has(reading.day()) { @refused.has(reading.day()) }
+  }
+}
+
 data Plan { receipt: Receipt = Receipt {}, additions: Map<Day, Addition> = Map() }
 
 // Whether `now` is `was` with these additions, and no other change.
@@ -73,6 +79,7 @@ spec fn differs_by(was: Catalog, now: Catalog, additions: Map<Day, Addition>) ->
 // Works out what to write for each day, and records that in the catalog. It changes no file.
 fn plan_batch(folder: Path, edit catalog: Catalog, batch: [Reading]) -> Plan {
   claim if succeeds { differs_by(old catalog, catalog, result.additions) }
+  claim if succeeds { result.receipt.refuses_just_expired_days(batch, old catalog) }
 
   var plan = Plan {}
   by_day = batch.group_by(reading => reading.day())
@@ -105,6 +112,11 @@ pub fn add(folder: Path, batch: [Reading]) -> Receipt {
   // Nothing is written for a day that has expired.
   claim before day_file.append(_, addition) {
     last catalog_file.load(_) returned loaded and not loaded.expired.has(addition.day)
+  }
+
+  // Its readings are refused, and no others are.
+  claim if succeeds {
+    last catalog_file.load(_) returned loaded and result.refuses_just_expired_days(batch, loaded)
   }
 
   // The catalog is saved last, and only if all the lines are on the disk.
