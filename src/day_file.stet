@@ -30,6 +30,10 @@ fn path(folder: Path, day: Day) -> Path { "{folder}/{day}.day" }
 fn day_of(name: Str) -> Day? { Day.read(try name.strip_suffix(".day")) }
 
 fn confirmed_bytes(folder: Path, day: Day, extent: Extent) -> List<u8> {
+  claim if succeeds {
+    result.size == extent.bytes and (result.is_empty() or crc.crc32(0, result) == extent.checksum)
+  }
+
   if extent.bytes == 0 { return [] }
   file = io.open(path(folder, day)) catch io.Error { reason: :missing, .. } {
     fail DamagedDay { day }
@@ -54,13 +58,41 @@ pub fn load(folder: Path, day: Day, extent: Extent) -> List<Reading> {
 
 // Leaves out the readings that the day already has, so that a logger can safely send again
 // whatever it has no confirmation for.
-pub fn plan_addition(folder: Path, day: Day, extent: Extent, arrivals: [Reading]) -> Addition {
-  claim if succeeds { result.day == day and result.continues(extent) }
+fn new_lines(confirmed: [u8], arrivals: [Reading]) -> Set<List<u8>> {
+  // No other reading is left out, and none is made up.
+  claim every line: List<u8> {
+    result.has(line)
+      == (arrivals.any(reading => reading.line().bytes == line)
+        and not confirmed.split('\n').remaining().has(line))
+  }
 
   var fresh = Set<List<u8>>()
   for reading in arrivals { fresh.put(reading.line().into_bytes()) }
-  for line in confirmed_bytes(folder, day, extent).split('\n') { fresh.swap_remove(line) }
+  for line in confirmed.split('\n') { fresh.swap_remove(line) }
+  fresh
+}
 
+pub fn plan_addition(folder: Path, day: Day, extent: Extent, arrivals: [Reading]) -> Addition {
+  claim if succeeds { result.day == day and result.continues(extent) }
+
+  // The lines are those of the arrivals that aren't among the day's confirmed ones.
+  claim before new_lines(confirmed, given) {
+    last confirmed_bytes(folder, day, extent) returned confirmed_now
+      and confirmed == confirmed_now
+      and identical(given, arrivals)
+  }
+
+  claim if succeeds {
+    last new_lines returned fresh
+      and result.lines == fresh.keys().flat_map(line => line + ['\n'])
+      and result.extent.readings == extent.readings + fresh.size
+  }
+
+  claim if succeeds {
+    result.lines.is_empty() or result.extent.readings > extent.readings
+  }
+
+  fresh = new_lines(confirmed_bytes(folder, day, extent), arrivals)
   var lines = List<u8>()
   for line in fresh {
     lines.extend(line)

@@ -76,16 +76,32 @@ spec fn differs_by(was: Catalog, now: Catalog, additions: Map<Day, Addition>) ->
     and identical(now.holds, was.holds)
 }
 
+spec fn is_planned(day: Day, plan: Plan) -> Bool {
+  plan.receipt.refused.has(day) or any day_file.plan_addition(_, planned, _, _) returned addition {
+    planned == day and (addition.lines.is_empty() or plan.additions.get(day) == addition)
+  }
+}
+
 // Works out what to write for each day, and records that in the catalog. It changes no file.
 fn plan_batch(folder: Path, edit catalog: Catalog, batch: [Reading]) -> Plan {
   claim if succeeds { differs_by(old catalog, catalog, result.additions) }
   claim if succeeds { result.receipt.refuses_just_expired_days(batch, old catalog) }
+
+  // Each day that isn't refused is planned with just its own readings, and no plan is dropped.
+  claim before day_file.plan_addition(_, day, _, arrivals) {
+    identical(arrivals, batch.filter(reading => reading.day() == day))
+  }
+
+  claim if succeeds {
+    every reading in batch { is_planned(reading.day(), result) }
+  }
 
   var plan = Plan {}
   by_day = batch.group_by(reading => reading.day())
   for day, arrivals in by_day {
     invariant every planned, _ in plan.additions { not _rest.has(planned) }
     invariant differs_by(old catalog, catalog, plan.additions)
+    invariant every done, _ in by_day { _rest.has(done) or is_planned(done, plan) }
 
     if catalog.expired.has(day) {
       plan.receipt.refused[day] = arrivals.size
@@ -117,6 +133,13 @@ pub fn add(folder: Path, batch: [Reading]) -> Receipt {
   // Its readings are refused, and no others are.
   claim if succeeds {
     last catalog_file.load(_) returned loaded and result.refuses_just_expired_days(batch, loaded)
+  }
+
+  // All that's planned for the batch is written.
+  claim before plan_batch(_, _, planned) { identical(planned, batch) }
+  claim if succeeds {
+    last plan_batch returned plan
+      and every _, addition in plan.additions { day_file.append(_, addition) returned _ }
   }
 
   // The catalog is saved last, and only if all the lines are on the disk.
