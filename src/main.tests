@@ -5,7 +5,7 @@ import server/scenarios {
   CommandResult, check_all_or_nothing, check_concurrent, checkpoint, main_host, move_clock,
   power_loss, read_file, remove_file, run_command, start_command, write_file,
 }
-import ./model { Model, Step }
+import ./model { Model, Step, complaint }
 
 fn set_clock(timestamp: Str) {
   moment = time.parse(timestamp) else panic("that's a time")
@@ -28,10 +28,6 @@ fn output_of(arguments: Str, input: Str = "") -> Text {
   ran = flues(arguments, input)
   expect (ran.exit_code, ran.stderr) == (0, "")
   ran.stdout
-}
-
-fn complaint(exit_code: Int, message: Str, stdout: Str = "") -> CommandResult {
-  CommandResult { exit_code, stdout, stderr: "flues: {message}\n" }
 }
 
 const roomy = "--max-age 30 --quota 1M"
@@ -362,15 +358,29 @@ fn perform(step: Step) -> CommandResult {
   }
 }
 
+// Takes the step in both the store and the model, and compares all that a user can see.
+fn check_step(edit expected: Model, step: Step) {
+  expect perform(step) == expected.apply(step)
+  power_loss()
+  expect output_of("read") == expected.listing()
+  expect flues("read 2027-01-01 2027-01-31") == expected.read_january()
+  expect output_of("status") == expected.status()
+
+  // After an expiry, the files have nothing but the readings that are kept.
+  if step is not :expire_on(_) { return }
+  for day in 1..=6 {
+    kept = expected.lines_of(day)
+    on_disk =
+      read_file("s/2027-01-0{day}.day").map(text => text.lines().map(line => "{line}\n").sorted())
+    expect on_disk == if kept.is_empty() { none } else { some(kept) }
+  }
+}
+
 test "the store matches a model, with a power cut after each command" (steps: List<Step>)
     with scenarios {
   with_store("--max-age 3 --quota 105", () => {
     var expected = Model { max_age: 3, quota: 105 }
-    for step in steps {
-      expect perform(step).exit_code == expected.apply(step)
-      power_loss()
-      expect output_of("read") == expected.listing()
-    }
+    for step in steps { check_step(edit expected, step) }
   })
 }
 
