@@ -345,16 +345,22 @@ test "a closed pipe loses neither a change nor a warning" with scenarios {
   })
 }
 
+type Steps = List<Step> where it.size <= 4
+
+fn set_day(today: model.DayOfJanuary) { set_clock("2027-01-0{today}T12:00:00Z") }
+
 fn perform(step: Step) -> CommandResult {
+  if step is :expire_on(today) { set_day(today) }
+  run_step(step)
+}
+
+fn run_step(step: Step) -> CommandResult {
   match step {
     :add(batch) => flues("add", batch.map(((day, hour)) => model.line(day, hour)).join(""))
     :hold(inspector, first, last) => flues("hold {inspector} 2027-01-0{first} 2027-01-0{last}")
     :release(inspector) => flues("release {inspector}")
     :set_limits(max_age, quota) => flues("limits --max-age {max_age} --quota {quota}")
-    :expire_on(today) => {
-      set_clock("2027-01-0{today}T12:00:00Z")
-      flues("expire")
-    }
+    :expire_on(_) => flues("expire")
   }
 }
 
@@ -381,6 +387,53 @@ test "the store matches a model, with a power cut after each command" (steps: Li
   with_store("--max-age 3 --quota 105", () => {
     var expected = Model { max_age: 3, quota: 105 }
     for step in steps { check_step(edit expected, step) }
+  })
+}
+
+// Crashes or fails the disk inside one step, runs the next on whatever that left, and then cuts
+// the power. Returns the model that the store has turned out to match.
+fn check_interruption(before: Model, interrupted: Step, next: Step) -> Model {
+  var finished = before
+  normal_end = finished.apply(interrupted)
+  if interrupted is :expire_on(today) { set_day(today) }
+  ended = simulate(except: [:clock_jump], () => run_step(interrupted))
+
+  var possible: List<Model> = if ended.exit_code is 3 | 137 {
+    [before, finished]  // It failed or was killed, and has taken effect fully or not at all.
+  } else if ended.stderr.starts_with("flues: nothing was added: standard input: ") {
+    expect (ended.exit_code, ended.stdout) == (2, "")
+    [before]
+  } else {
+    // A write to standard error can fail too, and then that line is lost.
+    expect (ended.exit_code, ended.stdout) == (normal_end.exit_code, normal_end.stdout)
+    expect ended.stderr.lines().all(line => normal_end.stderr.lines().has(line))
+    [finished]
+  }
+
+  // What the next command says has to be true after the power cut too.
+  next_ended = perform(next)
+  power_loss()
+  status = output_of("status")
+  for edit model in possible {
+    if model.apply(next) == next_ended and model.status() == status { return model }
+  }
+
+  panic("after {next_ended}, no model has this status: {status}")
+}
+
+test "the store matches a model, with a crash or a disk fault inside a command" (
+  stock: List<(model.DayOfJanuary, model.Hour)>,
+  earlier: Steps,
+  interrupted: Step,
+  later: Step,
+) with scenarios {
+  set_time_limit(120s)
+  with_store("--max-age 3 --quota 105", () => {
+    var expected = Model { max_age: 3, quota: 105 }
+    for step in [:add(stock)] + earlier { expect perform(step) == expected.apply(step) }
+
+    expected = check_interruption(expected, interrupted, later)
+    check_step(edit expected, :expire_on(1))
   })
 }
 
