@@ -98,7 +98,7 @@ pub fn Catalog.is_held(self, day: Day) -> Bool { @holds.any(hold => hold.period.
 // A hold promises all of its days, so it's refused if one has gone. It names the latest of those.
 pub fn Catalog.place_hold(edit self, hold: Hold) {
   claim fails == any day in old @expired { hold.period.first <= day <= hold.period.last }
-  claim if succeeds { @holds.has(hold) }
+  claim if succeeds { @holds.has(hold) } else { identical(self, old self) }
 
   if @expired.keys().filter(day => hold.period.has(day)).max() is some(day) {
     fail AlreadyExpired { day }
@@ -109,6 +109,7 @@ pub fn Catalog.place_hold(edit self, hold: Hold) {
 
 pub fn Catalog.release(edit self, name: Name) {
   claim every hold in old @holds { @holds.has(hold) == (hold.name != name) }
+  claim if fails { identical(self, old self) }
 
   if not @holds.any(hold => hold.name == name) { fail NoSuchHold {} }
   @holds.retain(hold => hold.name != name)

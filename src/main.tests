@@ -437,6 +437,22 @@ test "the store matches a model, with a crash or a disk fault inside a command" 
   })
 }
 
+test "a refusal that comes after a crash is still true after a power cut" with scenarios {
+  with_store("--max-age 3 --quota 105", () => {
+    var expected = Model { max_age: 3, quota: 105 }
+    for step in [Step.add([(1, 0), (2, 0)]), :hold(:ann, 1, 1)] {
+      expect perform(step) == expected.apply(step)
+    }
+
+    (interrupted, refused) = each(
+      (Step.expire_on(6), Step.add([(2, 1)])),
+      (Step.expire_on(6), Step.hold(:bob, 2, 2)),
+      (Step.release(:ann), Step.release(:ann)),
+    )
+    _ = check_interruption(expected, interrupted, refused)
+  })
+}
+
 test "whatever fails in a day's work, all that was confirmed still holds" with scenarios {
   with_store("--max-age 3 --quota 1M", () => {
     _ = output_of("add", "{jan_1}{jan_2}{jan_3}")

@@ -198,7 +198,12 @@ pub fn expire(folder: Path, today: Day) -> Expiry {
 fn change_catalog<E>(folder: Path, change: fn(edit Catalog) fails E) -> Catalog {
   locked = locking.lock(folder)
   var catalog = catalog_file.load(folder)
-  change(edit catalog)
+  change(edit catalog) catch refusal {
+    // The reason for a refusal, such as that a day has expired, has to outlast a power cut too.
+    catalog_file.save(locked, catalog)
+    fail refusal
+  }
+
   catalog_file.save(locked, catalog)
   catalog
 }
