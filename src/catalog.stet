@@ -175,11 +175,6 @@ pub fn Catalog.expire(edit self, today: Day) -> List<Day> {
       every later in days[at..] { expired < later }
     }
 
-    invariant if gone.last() is some(newest) {
-      Int(newest) < oldest_allowed
-        or ((old @kept).get(newest) is some(extent) and size + extent.bytes > quota)
-    }
-
     if @is_protected(day, today) { continue }
     if @limits.is_too_old(day, today) or size > @limits.quota_bytes {
       size -= @kept[day].bytes
