@@ -43,6 +43,7 @@ claim before catalog_file.save(folder, _) {
         and names.all(name => file_trees.is_unfinished(name))))
 }
 
+// No save loses a kept day's readings, expires a held day or brings back an expired one.
 claim before catalog_file.save(_, now) {
   every catalog_file.load(_) returned was { rules.keeps_readings(was, now) }
 }
@@ -111,6 +112,7 @@ claim before day_file.delete(_, day) {
 }
 
 claim never uses day_file.sweep except [store.expire]
+claim never uses day_file.delete except [day_file.sweep]
 
 spec fn is_asked(command: Command) -> Bool {
   last cli.read<Options> returned options and options.command == command
