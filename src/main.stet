@@ -106,6 +106,13 @@ claim before catalog_file.save(_, now) {
   }
 }
 
+// And it confirms all the lines that have been written.
+claim before catalog_file.save(_, now) {
+  every day_file.append(_, addition) returned _ { now.kept.get(addition.day) == addition.extent }
+}
+
+claim never uses day_file.append except [store.add]
+
 // Only expiry deletes a day's file, and only after saving a catalog that doesn't keep that day.
 claim before day_file.delete(_, day) {
   last catalog_file.save(_, saved) returned _ and not saved.kept.has(day)
@@ -128,8 +135,9 @@ spec fn has_appended(was: Catalog, day: Day, extent: Extent) -> Bool {
 
 spec fn has_asked_limits(now: Catalog, command: Command) -> Bool {
   match command {
-    :init(given) =>
-      now.limits.max_age_days == given.max_age and now.limits.quota_bytes == given.quota.bytes
+    :init(given) => catalog_file.load never called
+      and now.limits.max_age_days == given.max_age
+      and now.limits.quota_bytes == given.quota.bytes
     :limits(given) => every catalog_file.load(_) returned was {
       now.limits.max_age_days == (given.max_age else was.limits.max_age_days)
         and now.limits.quota_bytes == (given.quota?.bytes else was.limits.quota_bytes)
@@ -247,6 +255,10 @@ fn read_batch(words: ReadingWords) -> List<Reading> {
 }
 
 fn add(folder: Path, words: ReadingWords) -> Outcome {
+  claim before store.add(_, stored) {
+    last read_batch returned parsed and identical(stored, parsed)
+  }
+
   // All input is read before the store is locked, so that a slow sender holds nobody up.
   batch = read_batch(words) catch e {
     reason = match e {

@@ -96,6 +96,10 @@ fn plan_batch(folder: Path, edit catalog: Catalog, batch: [Reading]) -> Plan {
     every reading in batch { is_planned(reading.day(), result) }
   }
 
+  claim if succeeds {
+    every _, addition in result.additions { day_file.plan_addition returned addition }
+  }
+
   var plan = Plan {}
   by_day = batch.group_by(reading => reading.day())
   for day, arrivals in by_day {
@@ -135,8 +139,9 @@ pub fn add(folder: Path, batch: [Reading]) -> Receipt {
     last catalog_file.load(_) returned loaded and result.refuses_just_expired_days(batch, loaded)
   }
 
-  // All that's planned for the batch is written.
+  // All that's planned for the batch is written, and nothing else.
   claim before plan_batch(_, _, planned) { identical(planned, batch) }
+  claim before day_file.append(_, addition) { day_file.plan_addition returned addition }
   claim if succeeds {
     last plan_batch returned plan
       and every _, addition in plan.additions { day_file.append(_, addition) returned _ }
