@@ -39,5 +39,8 @@ SPEC.md is silent on these. Each has the answer that the program gives today.
   change just before it's confirmed.
 - A damaged day is skipped by `read`, and fails any batch that has a reading for it, until its file
   is restored or the day expires. A missing or damaged catalog stops every command.
+- A refused `hold` or `release` still saves the catalog, so that its reason survives a power cut.
+  If that save fails, it exits with 3.
+- An `expire` that exits with 3 says what failed, and not whether the store is over quota.
 - `status` shows when the store is over quota, and still exits with 0. The quota never stops `add`.
 - In a size, K, M and G are powers of 1,024.

@@ -36,7 +36,7 @@ until the day files fit.
 | 2 | A mistake in the arguments or the input. Nothing has changed. |
 | 3 | There's no store, a file is damaged, or the disk failed. Nothing is confirmed. |
 | 4 | Expiry is done, but the store is still over quota. |
-| 101 | Standard output couldn't be written, as on a full disk. This only takes the place of 0, so the change is confirmed. Standard error says that the output was lost. With any other message, it's a bug. |
+| 101 | Standard output couldn't be written, as on a full disk, and standard error says so. This only takes the place of 0, so the change is confirmed. With any other message, 101 is a bug. |
 | 141 | Standard output was a closed pipe, as after `\| head`. The change is confirmed, and a refused reading or being over quota is still reported on standard error. |
 
 A command that was killed or exited with 3 has taken effect either fully or not at all, and it's
@@ -51,23 +51,45 @@ safe to run again. NOTES.md has the smaller rules.
 - `reserve` is a little spare room, so that holds and expiry work on a full disk.
 
 ## How sure it is
-**Proved,** of the catalog in memory:
-- A held day is never expired, and a hold is refused just when one of its days has expired. Only a
-  release of its name removes a hold.
-- An expired day stays expired and has no readings. No other day's confirmed length ever shrinks.
-- Expiry leaves held days, today and later days alone. Any other day is left only if it's within
-  the age limit and the store fits its quota.
-- Expiry takes the oldest days first, and stops as soon as it can: the last day that it takes was
-  too old, or the store wouldn't fit with it.
+**Proved,** of the catalog that any command saves, against the one that it loaded:
+- A kept day's confirmed length never shrinks. A hold stays until `release` is given its name.
+- A held day is never expired. An expired day stays expired, and has no readings.
+- A day expires only by `expire`, and only if it had readings.
+- `expire` leaves held days, today and later days alone. It takes the oldest of the others first,
+  until both limits are met, and stops as soon as it can. Only `limits` changes the limits.
+- A catalog's bytes read back as the same catalog, and loading never makes one up.
 
-**Proved,** of the order of the file operations:
-- `add` writes nothing for an expired day, and saves the catalog last, if no write has failed.
-- `add` and `hold` succeed only after saving the catalog, which for `hold` has that hold.
-- `expire` deletes a day's file only after saving a catalog that doesn't keep that day.
+**Proved,** of the file operations that any command makes:
+- It holds the folder's lock from before it loads the catalog until its last write.
+- A day's file is cut only where its confirmed part ends. It's deleted only by `expire`, after a
+  durable save of a catalog that doesn't keep that day.
+- The saved catalog confirms more of a day just when those lines were added to its file and synced.
+- `add` writes a line for each reading of its batch that the day doesn't have yet, and no other.
+  It refuses a reading just when its day has expired, and writes nothing for that day.
 
-**Only tested:** that those operations really survive a kill, a power cut, a full or failing disk,
-and other commands at the same time. So are parsing, finding a reading's day, reading back, and all
-messages and exit codes, including the one for being over quota. The tests use a simulated disk and
-clock, a plain model of the store, and real kills of the built program.
+**Proved,** of what you're told:
+- A command that changes the store exits with 0 only after a durable save of the catalog. That has
+  the hold that was asked for, or has none of the released name. For `add`, no reading was refused.
+- Unless `expire` fails with 3, it exits with 4 if the saved catalog is over quota, and otherwise
+  with 0. It writes the warning just when it's over quota, and before it prints anything else.
 
-**Checked on every run:** the checksums of the catalog, and of each day that's read or added to.
+**Where the proofs stop.** They're about one run, and say which calls it makes and in what order.
+They don't model the disk or a crash. They take it that a lock, a sync and an atomic save do their
+jobs, that each day, the catalog and the reserve have different file names, and that nothing else
+edits the folder. They start from the parsed command line and readings, and from the day that a
+time is found to be in. They end at the code that `main` returns, which lost output can turn into
+101 or 141. None says that a command succeeds.
+
+**Only tested:**
+- That the store really survives a kill, a power cut, a full or failing disk, and other commands at
+  the same time. A simulation tries faults inside commands, on fixed and generated stores. The built
+  program is killed at random, and by strace at each write, cut, sync, rename and deletion of five
+  commands on one store. Without strace, that part is reported as skipped.
+- That valid commands are accepted, and that `expire` does delete the files of expired days.
+- What `read` and `status` show, the other messages and the other exit codes. Generated commands
+  are compared with a plain model of the store, and the rest have examples.
+- Parsing, finding a time's day, file names, and what happens when output is lost.
+
+**Checked on every run:** the checksum of the catalog, and of each day that's read or added to. A
+catalog that's loaded is also refused if it has a day that's both expired and kept, both expired and
+held, or kept with no readings.
