@@ -240,6 +240,41 @@ test "expiry deletes what crashes left behind, and nothing else" with scenarios 
   })
 }
 
+fn deny(path: Str) { main_host().edit_disk((edit disk) => disk.denied.push(path)) }
+
+test "a file that expiry can't get at doesn't keep the others on the disk" with scenarios {
+  with_store("--max-age 0 --quota 1M", () => {
+    _ = output_of("add", "{jan_1}{jan_2}{jan_3}")
+    if each(true, false) { _ = output_of("hold audit 2027-01-01") }
+    deny("s/2027-01-01.day")
+
+    ran = flues("expire")
+    expect (ran.exit_code, ran.stderr) == (3, "flues: s/2027-01-01.day: access is denied\n")
+    expect read_file("s/2027-01-02.day") is none
+    expect read_file("s/2027-01-03.day") is none
+  })
+}
+
+test "a file that expiry can't get at hides neither what expired nor the quota" with scenarios {
+  with_store("--max-age 0 --quota 0", () => {
+    _ = output_of("add", "{jan_1}{jan_2}{jan_3}")
+    _ = output_of("hold audit 2027-01-01")
+    deny("s/2027-01-01.day")
+    deny("s/2027-01-02.day")
+
+    expect flues("expire") == CommandResult {
+      exit_code: 3,
+      stdout: "expired 2027-01-02\nexpired 2027-01-03\nsize 35 bytes, over quota by 35\n",
+      stderr: """
+        flues: still over quota by 35 bytes: what's left is held, or from today on
+        flues: s/2027-01-01.day: access is denied
+        flues: s/2027-01-02.day: access is denied
+
+        """,
+    }
+  })
+}
+
 test "whatever fails, expiry happens whole or not at all" with scenarios {
   with_store("--max-age 3 --quota 1M", () => {
     _ = output_of("add", "{jan_1}{jan_2}{jan_3}")
