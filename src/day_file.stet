@@ -136,11 +136,23 @@ pub fn append(folder: LockedFolder, addition: Addition) {
   log.sync()
 }
 
+spec fn has_swept(name: Str, catalog: Catalog) -> Bool {
+  if day_of(name) is some(day) {
+    if catalog.kept.has(day) { trim(_, day) called } else { delete(_, day) called }
+  }
+}
+
 // Deletes all that the catalog doesn't have: the files of expired days, and what an unfinished
 // `add` wrote. The catalog has to be durable, or a power cut could bring back one that has more.
 pub fn sweep(folder: LockedFolder, catalog: Catalog) {
   claim before delete(_, day) { not catalog.kept.has(day) }
   claim never uses io.remove except [delete]
+
+  // Every day's file gets its turn, whatever goes wrong with the others.
+  claim io.list_names failed
+    or (last io.list_names(listed) returned names
+      and listed == folder.path
+      and every name in names { has_swept(name, catalog) })
 
   for name in io.list_names(folder.path) {
     day = day_of(name) else continue

@@ -344,10 +344,10 @@ fn expire(folder: Path) -> Outcome {
       and rules.is_over_quota(saved) == has_warned_of_quota()
   }
 
-  claim if succeeds {
-    last catalog_file.save(_, saved) returned _
-      and rules.is_over_quota(saved) == has_warned_of_quota()
-  }
+  // That holds whatever fails after the save.
+  claim catalog_file.save never returned _
+    or (last catalog_file.save(_, saved) returned _
+      and rules.is_over_quota(saved) == has_warned_of_quota())
 
   expiry = store.expire(folder, Day.containing(Clock.now()))
 

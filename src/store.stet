@@ -192,6 +192,8 @@ pub fn expire(folder: Path, today: Day) -> Expiry {
     last catalog_file.save(_, saved) returned _ and identical(saved, swept)
   }
 
+  claim after catalog_file.save(_, _) returned _ { day_file.sweep called }
+
   locked = locking.lock(folder)
   var catalog = catalog_file.load(folder)
   days = catalog.expire(today)
