@@ -41,6 +41,7 @@ SPEC.md is silent on these. Each has the answer that the program gives today.
   is restored or the day expires. A missing or damaged catalog stops every command.
 - A refused `hold` or `release` still saves the catalog, so that its reason survives a power cut.
   If that save fails, it exits with 3.
-- An `expire` that exits with 3 says what failed, and not whether the store is over quota.
+- If `expire` can't delete or examine a day's file, it does all the rest, names that file and exits
+  with 3. It still says which days expired, and whether the store is over quota.
 - `status` shows when the store is over quota, and still exits with 0. The quota never stops `add`.
 - In a size, K, M and G are powers of 1,024.

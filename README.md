@@ -34,7 +34,7 @@ until the day files fit.
 | 0 | Done. The change is confirmed, and survives a kill or a power cut. |
 | 1 | Refused: the day has expired, the hold is unknown, or `init` found files. The rest of an `add` is confirmed. |
 | 2 | A mistake in the arguments or the input. Nothing has changed. |
-| 3 | There's no store, a file is damaged, or the disk failed. Nothing is confirmed. |
+| 3 | There's no store, a file is damaged, or the disk failed. Nothing is confirmed, except the days that `expire` lists. |
 | 4 | Expiry is done, but the store is still over quota. |
 | 101 | Standard output couldn't be written, as on a full disk, and standard error says so. This only takes the place of 0, so the change is confirmed. With any other message, 101 is a bug. |
 | 141 | Standard output was a closed pipe, as after `\| head`. The change is confirmed, and a refused reading or being over quota is still reported on standard error. |
@@ -62,7 +62,8 @@ safe to run again. NOTES.md has the smaller rules.
 **Proved,** of the file operations that any command makes:
 - It holds the folder's lock from before it loads the catalog until its last write.
 - A day's file is cut only where its confirmed part ends. It's deleted only by `expire`, after a
-  durable save of a catalog that doesn't keep that day.
+  durable save of a catalog that doesn't keep that day. `expire` tries to delete every such file
+  that it finds, whatever goes wrong with the others.
 - The saved catalog confirms more of a day just when those lines were added to its file and synced.
 - `add` writes a line for each reading of its batch that the day doesn't have yet, and no other.
   It refuses a reading just when its day has expired, and writes nothing for that day.
@@ -71,7 +72,8 @@ safe to run again. NOTES.md has the smaller rules.
 - A command that changes the store exits with 0 only after a durable save of the catalog. That has
   the hold that was asked for, or has none of the released name. For `add`, no reading was refused.
 - Unless `expire` fails with 3, it exits with 4 if the saved catalog is over quota, and otherwise
-  with 0. It writes the warning just when it's over quota, and before it prints anything else.
+  with 0. Once it has saved, it warns just when it's over quota, and before it prints anything
+  else, even if it then exits with 3. It exits with 3 if a deletion failed.
 
 **Where the proofs stop.** They're about one run, and say which calls it makes and in what order.
 They don't model the disk or a crash. They take it that a lock, a sync and an atomic save do their

@@ -144,7 +144,8 @@ spec fn has_swept(name: Str, catalog: Catalog) -> Bool {
 
 // Deletes all that the catalog doesn't have: the files of expired days, and what an unfinished
 // `add` wrote. The catalog has to be durable, or a power cut could bring back one that has more.
-pub fn sweep(folder: LockedFolder, catalog: Catalog) {
+// Returns what went wrong, since one bad file mustn't keep the others on the disk.
+pub fn sweep(folder: LockedFolder, catalog: Catalog) -> List<io.Error> {
   claim before delete(_, day) { not catalog.kept.has(day) }
   claim never uses io.remove except [delete]
 
@@ -154,14 +155,21 @@ pub fn sweep(folder: LockedFolder, catalog: Catalog) {
       and listed == folder.path
       and every name in names { has_swept(name, catalog) })
 
-  for name in io.list_names(folder.path) {
+  // And no file that stays goes unreported.
+  claim not result.is_empty() or (io.list_names never failed and delete never failed)
+
+  names = io.list_names(folder.path) catch error { return [error] }
+  var errors = List<io.Error>()
+  for name in names {
     day = day_of(name) else continue
     if catalog.kept.get(day) is some(extent) {
-      trim(folder, day, extent)
+      trim(folder, day, extent) catch error { errors.push(error) }
     } else {
-      delete(folder, day)
+      delete(folder, day) catch error { errors.push(error) }
     }
   }
+
+  errors
 }
 
 fn delete(folder: LockedFolder, day: Day) {

@@ -337,6 +337,15 @@ spec fn has_warned_of_quota() -> Bool {
   any io.print_error(text) returned _ { text.starts_with("flues: still over quota by ") }
 }
 
+fn warn_of_leftover(error: io.Error) {
+  claim not has_warned_of_quota()
+
+  warn("couldn't clean up {error.unquoted()}")
+
+  // Whatever the folder is called, this message parts from the other right after "flues: ".
+  prove every io.print_error(text) returned _ { text.size > 7 and text[7] == 'c' }
+}
+
 fn expire(folder: Path) -> Outcome {
   // The warning is given just when the saved catalog is over quota, and before any other output.
   claim before Console.print(_) {
@@ -351,14 +360,16 @@ fn expire(folder: Path) -> Outcome {
 
   expiry = store.expire(folder, Day.containing(Clock.now()))
 
-  // The warning comes first, since printing to a closed pipe ends the program.
+  // The warnings come first, since printing to a closed pipe ends the program.
   excess = expiry.catalog.excess()
   if excess is some(bytes) {
     warn("still over quota by {counted(bytes, "byte")}: what's left is held, or from today on")
   }
 
+  for error in expiry.sweep_errors { warn_of_leftover(error) }
   for day in expiry.days { Console.print("expired {day}") }
   print_size(expiry.catalog)
+  if not expiry.sweep_errors.is_empty() { return :failed }
   if excess is none { :done } else { :over_quota }
 }
 
@@ -423,6 +434,9 @@ fn main() -> u8 {
     or result == 3
     or (last catalog_file.save(_, saved) returned _
       and result == if rules.is_over_quota(saved) { 4 } else { 0 })
+
+  // A file that couldn't be deleted never passes for one that was.
+  claim result == 3 or day_file.delete never failed
 
   options = cli.read<Options>("flues") catch e { return cli.report(e) }
   outcome = run(options.store.path(), options.command) catch e {

@@ -249,7 +249,8 @@ test "a file that expiry can't get at doesn't keep the others on the disk" with 
     deny("s/2027-01-01.day")
 
     ran = flues("expire")
-    expect (ran.exit_code, ran.stderr) == (3, "flues: s/2027-01-01.day: access is denied\n")
+    expect (ran.exit_code, ran.stderr)
+      == (3, "flues: couldn't clean up s/2027-01-01.day: access is denied\n")
     expect read_file("s/2027-01-02.day") is none
     expect read_file("s/2027-01-03.day") is none
   })
@@ -267,8 +268,8 @@ test "a file that expiry can't get at hides neither what expired nor the quota" 
       stdout: "expired 2027-01-02\nexpired 2027-01-03\nsize 35 bytes, over quota by 35\n",
       stderr: """
         flues: still over quota by 35 bytes: what's left is held, or from today on
-        flues: s/2027-01-01.day: access is denied
-        flues: s/2027-01-02.day: access is denied
+        flues: couldn't clean up s/2027-01-01.day: access is denied
+        flues: couldn't clean up s/2027-01-02.day: access is denied
 
         """,
     }

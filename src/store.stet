@@ -182,10 +182,10 @@ pub fn read_day(folder: Path, catalog: Catalog, day: Day) -> List<Reading>? {
   }
 }
 
-pub data Expiry { days: List<Day>, catalog: Catalog }
+pub data Expiry { days: List<Day>, catalog: Catalog, sweep_errors: List<io.Error> }
 
-// The days are gone once the catalog is saved. If a crash then leaves their files behind, nothing
-// reads them, and the next expiry deletes them.
+// The days are gone once the catalog is saved. If a crash or an error then leaves their files
+// behind, nothing reads them, and the next expiry deletes them.
 pub fn expire(folder: Path, today: Day) -> Expiry {
   // No file is deleted until the catalog that expires its day is durable.
   claim before day_file.sweep(_, swept) {
@@ -198,8 +198,8 @@ pub fn expire(folder: Path, today: Day) -> Expiry {
   var catalog = catalog_file.load(folder)
   days = catalog.expire(today)
   catalog_file.save(locked, catalog)
-  day_file.sweep(locked, catalog)
-  Expiry { days, catalog }
+  sweep_errors = day_file.sweep(locked, catalog)
+  Expiry { days, catalog, sweep_errors }
 }
 
 fn change_catalog<E>(folder: Path, change: fn(edit Catalog) fails E) -> Catalog {
