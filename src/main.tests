@@ -149,6 +149,17 @@ test "a damaged day is reported and left alone, and the others are still read" w
   })
 }
 
+fn deny(path: Str) { main_host().edit_disk((edit disk) => disk.denied.push(path)) }
+
+test "a day that can't be read is reported, and the later ones are still read" with scenarios {
+  with_store(roomy, () => {
+    _ = output_of("add", "{jan_1}{jan_2}{jan_3}")
+    deny("s/2027-01-02.day")
+    expect flues("read")
+      == complaint(3, "s/2027-01-02.day: access is denied", stdout: "{jan_1}{jan_3}")
+  })
+}
+
 test "whatever fails, a batch is added whole or not at all" with scenarios {
   with_store(roomy, () => {
     _ = output_of("add", jan_1)
@@ -239,8 +250,6 @@ test "expiry deletes what crashes left behind, and nothing else" with scenarios 
     expect read_file("s/notes.day") == "mine"
   })
 }
-
-fn deny(path: Str) { main_host().edit_disk((edit disk) => disk.denied.push(path)) }
 
 test "a file that expiry can't get at doesn't keep the others on the disk" with scenarios {
   with_store("--max-age 0 --quota 1M", () => {
