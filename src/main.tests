@@ -160,6 +160,42 @@ test "a day that can't be read is reported, and the later ones are still read" w
   })
 }
 
+type Harm = intact | edited | cut_short | missing | denied | folder
+
+fn do_harm(harm: Harm, path: Str) {
+  match harm {
+    :intact => {}
+    :edited => write_file(path, "2027-01-01T08:00:00.000Z north 999\n")
+    :cut_short => write_file(path, "2027")
+    :missing => remove_file(path)
+    :denied => deny(path)
+    :folder => {
+      remove_file(path)
+      write_file("{path}/inside", "")
+    }
+  }
+}
+
+test "whatever befalls some days' files, read shows all the others and names those" (
+  harms: [Harm; 3],
+) with scenarios {
+  with_store(roomy, () => {
+    lines: List<Text> = [jan_1, jan_2, jan_3]
+    _ = output_of("add", lines.join(""))
+    for at, harm in harms { do_harm(harm, "s/2027-01-0{at + 1}.day") }
+
+    ran = flues("read")
+    var intact = ""
+    for at, harm in harms {
+      if harm is :intact { intact.add(lines[at]) }
+      expect ran.stderr.contains("2027-01-0{at + 1}") == (harm is not :intact)
+    }
+
+    expect ran.stdout == intact
+    expect ran.exit_code == if harms.all(harm => harm is :intact) { 0 } else { 3 }
+  })
+}
+
 test "whatever fails, a batch is added whole or not at all" with scenarios {
   with_store(roomy, () => {
     _ = output_of("add", jan_1)
