@@ -37,8 +37,9 @@ SPEC.md is silent on these. Each has the answer that the program gives today.
   rest, names those days and exits with 1. So it does for a day that expires while it runs.
 - Commands that write wait for each other. `read` and `status` hold nobody up, and so may show a
   change just before it's confirmed.
-- A damaged day is skipped by `read`, and fails any batch that has a reading for it, until its file
-  is restored or the day expires. A missing or damaged catalog stops every command.
+- A day whose file is damaged or can't be read is named and skipped by `read`, which exits with 3.
+  It fails any batch that has a reading for it, until its file is restored or the day expires. A
+  missing or damaged catalog stops every command.
 - A refused `hold` or `release` still saves the catalog, so that its reason survives a power cut.
   If that save fails, it exits with 3.
 - If `expire` can't delete or examine a day's file, it does all the rest, names that file and exits

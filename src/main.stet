@@ -295,8 +295,13 @@ fn print_readings(folder: Path, period: Period?, filter: ReadFilter) -> Outcome 
   catalog = catalog_file.load(folder)
   var has_damage = false, has_expired = false
   for day in days_to_read(catalog, period) {
-    found = store.read_day(folder, catalog, day) catch DamagedDay(damage) {
-      warn("{damage}")
+    found = store.read_day(folder, catalog, day) catch e {
+      match e {
+        DamagedDay(damage) => warn("{damage}")
+        CatalogProblem(problem) => fail problem
+        io.Error(error) => warn(error.unquoted())
+      }
+
       has_damage = true
       continue
     }
