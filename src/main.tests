@@ -120,6 +120,14 @@ test "one bad line stops the whole batch" with scenarios {
   })
 }
 
+test "half of a reading, from a sender that died, isn't stored" with scenarios {
+  with_store(roomy, () => {
+    expect flues("add", "{jan_1}2027-01-02T08:00:00Z north 18")
+      == complaint(2, "nothing was added: line 2: it has no line feed, so it may be cut short")
+    expect output_of("read") == ""
+  })
+}
+
 test "what a crash left in a day's file is never read, and is written over" with scenarios {
   with_store(roomy, () => {
     _ = output_of("add", jan_1)
