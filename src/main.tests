@@ -128,6 +128,19 @@ test "half of a reading, from a sender that died, isn't stored" with scenarios {
   })
 }
 
+test "wherever the input is cut, all that's stored is whole lines of it" with scenarios {
+  with_store(roomy, () => {
+    ending = each("\n", "\r\n")
+    lines: List<Text> = [jan_1, "2027-01-02T08:00:00.000Z north -12.25\n"]
+    input = lines.join("").replace("\n", ending)
+    arrived = input[..each(0..=input.size)]
+
+    is_whole = arrived.is_empty() or arrived.ends_with("\n")
+    expect flues("add", arrived).exit_code == if is_whole { 0 } else { 2 }
+    expect output_of("read") == if is_whole { arrived.replace(ending, "\n") } else { "" }
+  })
+}
+
 test "what a crash left in a day's file is never read, and is written over" with scenarios {
   with_store(roomy, () => {
     _ = output_of("add", jan_1)
