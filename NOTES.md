@@ -27,7 +27,8 @@ SPEC.md is silent on these. Each has the answer that the program gives today.
 - A time is in RFC 3339 with an offset, and is kept to the microsecond. It may be in the future. A
   temperature is any finite number, kept as a 64-bit float. A flue's or a hold's name is one word.
 - `add` reads all of its input before it stores any, so a logger runs it once for each batch. It
-  skips blank lines, and one malformed line stops the whole batch.
+  skips blank lines, and one malformed line stops the whole batch. So does a last line with no line
+  feed, since it may be half of a reading.
 - A reading with the same time, flue and temperature as a stored one is kept once. If only the
   temperature differs, both are kept.
 - A hold may cover days that have no readings yet. A name may have several periods, and `release`

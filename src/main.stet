@@ -239,17 +239,24 @@ fn change_limits(folder: Path, given: NewLimits) -> Outcome {
   :done
 }
 
+const byte_order_mark = "\u{feff}"
+
 data BadLine { number: Int, problem: readings.LineProblem }
 
 fn read_batch(words: ReadingWords) -> List<Reading> {
   if not words.is_empty() { return [Reading.parse(words.join(" "))] }
 
-  var batch = List<Reading>(), number = 0
-  io.each_stdin_line(line => {
-    number += 1
-    if line.trim().is_empty() { return }
+  input = io.read_stdin()
+  lines = (input.strip_prefix(byte_order_mark) else input[..]).split('\n').list()
+  var batch = List<Reading>()
+  for at, line in lines {
+    if line.trim().is_empty() { continue }
+    number = at + 1
+
+    // A sender that dies partway through "182.5" leaves "18", which would pass for a temperature.
+    if number == lines.size { fail BadLine { number, problem: :unfinished } }
     batch.push(Reading.parse(line) catch problem { fail BadLine { number, problem } })
-  })
+  }
 
   batch
 }

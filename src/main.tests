@@ -120,6 +120,12 @@ test "one bad line stops the whole batch" with scenarios {
   })
 }
 
+test "a byte-order mark and blank lines are skipped" with scenarios {
+  with_store(roomy, () => {
+    expect output_of("add", "\u{feff}{jan_1}\r\n{jan_2} ") == "added 2 readings\n"
+  })
+}
+
 test "half of a reading, from a sender that died, isn't stored" with scenarios {
   with_store(roomy, () => {
     expect flues("add", "{jan_1}2027-01-02T08:00:00Z north 18")

@@ -12,6 +12,7 @@ pub table LineProblem | message: Str {
   bad_time            | "the time has to be like 2027-01-06T08:00:00Z"
   bad_flue            | "the flue's name has a control character in it"
   bad_temperature     | "the temperature has to be a number"
+  unfinished          | "it has no line feed, so it may be cut short"
 }
 
 fn is_name(text: Str) -> Bool {
