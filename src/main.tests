@@ -120,6 +120,13 @@ test "one bad line stops the whole batch" with scenarios {
   })
 }
 
+test "a flue's number isn't taken for a temperature that's missing" with scenarios {
+  with_store(roomy, () => {
+    expect flues("add 2027-01-01T08:00:00Z 'boiler 2' ''")
+      == complaint(2, "nothing was added: expected TIME FLUE CELSIUS")
+  })
+}
+
 test "a byte-order mark and blank lines are skipped" with scenarios {
   with_store(roomy, () => {
     expect output_of("add", "\u{feff}{jan_1}\r\n{jan_2} ") == "added 2 readings\n"
