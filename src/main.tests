@@ -127,6 +127,21 @@ test "a flue's number isn't taken for a temperature that's missing" with scenari
   })
 }
 
+test "however the words fall among the arguments, each has to be in its own" with scenarios {
+  with_store(roomy, () => {
+    words = ["2027-01-01T08:00:00Z", "north", "181"]
+    flue_at = each(0..=3)
+    celsius_at = each(flue_at..=3)
+    padding = each("", " ")
+    arguments = [words[..flue_at], words[flue_at..celsius_at], words[celsius_at..]]
+    quoted = arguments.map(argument => "'{padding}{argument.join(" ")}'").join(" ")
+
+    is_valid = (flue_at, celsius_at) == (1, 2)
+    expect flues("add {quoted}").exit_code == if is_valid { 0 } else { 2 }
+    expect output_of("read") == if is_valid { jan_1 } else { "" }
+  })
+}
+
 test "a byte-order mark and blank lines are skipped" with scenarios {
   with_store(roomy, () => {
     expect output_of("add", "\u{feff}{jan_1}\r\n{jan_2} ") == "added 2 readings\n"
