@@ -244,6 +244,8 @@ const byte_order_mark = "\u{feff}"
 data BadLine { number: Int, problem: readings.LineProblem }
 
 fn read_batch(words: ReadingWords) -> List<Reading> {
+  // Once they're joined, a blank argument would let another that has two words fill its place.
+  if words.any(word => word.trim().is_empty()) { fail readings.LineProblem.bad_shape }
   if not words.is_empty() { return [Reading.parse(words.join(" "))] }
 
   input = io.read_stdin()
