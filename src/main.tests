@@ -453,6 +453,17 @@ test "on a full disk, readings are turned away, but holds and expiry still work"
   })
 }
 
+// Long names make it large sooner than 40,000 days would.
+test "a store whose catalog is over a megabyte still takes readings" with scenarios {
+  with_store(roomy, () => {
+    for number in 0..11 {
+      _ = output_of("hold {"x".repeat(100_000)}{number} 2027-01-01")
+    }
+
+    expect output_of("add", jan_1) == "added 1 reading\n"
+  })
+}
+
 // Runs a command whose output nobody reads, as after `| head`.
 fn with_closed_output(arguments: Str) -> CommandResult {
   process = start_command("s {arguments}")
