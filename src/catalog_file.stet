@@ -1,5 +1,7 @@
 // The file that has the catalog: a CRC-32, and then the catalog's bytes. It's only ever replaced
 // whole, and that replacement is the moment at which a command takes effect.
+must only panic explicitly
+
 import bytes
 import crc
 import io
