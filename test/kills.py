@@ -146,6 +146,20 @@ def kill_at_each_call(arguments, input=""):
     return left
 
 
+def kill_while_making_reserve():
+    """Wherever the kill lands, the next expiry leaves only the store's own files."""
+    for call in CHANGING_CALLS:
+        for number in itertools.count(1):
+            reset_store()
+            (STORE / "reserve").unlink()
+            if not is_killed_at(call, number, ["add"], line(NEW, 0)):
+                break
+
+            output_of("expire")
+            names = set(os.listdir(STORE))
+            assert names <= {"catalog", "reserve", f"{HELD}.day"}, (call, number, names)
+
+
 def kill_at_chosen_calls():
     """Fails unless kills really land between two days' writes, inside a line and in a deletion."""
     batch = line(HELD, 1) + line(NEW, 0)
@@ -173,5 +187,6 @@ def kill_at_chosen_calls():
 kill_at_random()
 if shutil.which("strace") and subprocess.run(["strace", "-o", os.devnull, "true"]).returncode == 0:
     kill_at_chosen_calls()
+    kill_while_making_reserve()
 else:
     pathlib.Path(os.environ["SKIP_FILE"]).write_text("the kills at chosen calls need strace")
