@@ -67,14 +67,16 @@ pub fn save(folder: LockedFolder, catalog: Catalog) {
 // Expiry has to save a catalog before it can delete anything, so a full disk would stay full. The
 // reserve is a file that `save` can give up then. It has room for this catalog and a few holds.
 pub fn keep_reserve(folder: LockedFolder, catalog: Catalog) {
-  claim never uses files except [files.read, io.save]
-  claim before io.save(path) { path == reserve_path(folder.path) }
+  claim never uses files except [files.read, io.open_to_write, io.File.add, io.File.sync]
+  claim before io.open_to_write(path) { path == reserve_path(folder.path) }
 
   wanted = encode(catalog).size.round_up(block_size) + block_size
   if io.stat(reserve_path(folder.path)) is some(stat) and stat.size >= wanted { return }
 
   // A disk that compresses would keep no room for zeros.
-  io.save(reserve_path(folder.path), Random.bytes(wanted))
+  reserve = io.open_to_write(reserve_path(folder.path))
+  while reserve.size() < wanted { reserve.add(Random.bytes(block_size)) }
+  reserve.sync()
 }
 
 test "a catalog reads back, unless a byte has changed" (catalog: Catalog, at: Size, flip: u8) {
