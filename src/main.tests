@@ -439,10 +439,12 @@ test "whatever fails, a hold or a limit is changed whole or not at all" with sce
   })
 }
 
+fn fill_disk() { main_host().edit_disk((edit disk) => disk.free_bytes = 0) }
+
 test "on a full disk, readings are turned away, but holds and expiry still work" with scenarios {
   with_store("--max-age 3 --quota 1M", () => {
     _ = output_of("add", "{jan_1}{jan_2}{jan_3}")
-    main_host().edit_disk((edit disk) => disk.free_bytes = 0)
+    fill_disk()
     large_batch = List.filled_by(1000, n => "2027-01-04T08:00:00Z north {n}\n").join("")
 
     expect flues("add", large_batch).exit_code == 3
@@ -450,6 +452,16 @@ test "on a full disk, readings are turned away, but holds and expiry still work"
     expect flues("add", large_batch).exit_code == 3
     expect output_of("expire") == "expired 2027-01-02\nsize 70 bytes\n"
     expect output_of("read") == "{jan_1}{jan_3}"
+  })
+}
+
+test "expiry still works if another program takes the room that a hold has left" with scenarios {
+  with_store("--max-age 3 --quota 1M", () => {
+    _ = output_of("add", "{jan_1}{jan_2}{jan_3}")
+    fill_disk()
+    _ = output_of("hold audit 2027-01-01")
+    fill_disk()
+    expect output_of("expire") == "expired 2027-01-02\nsize 70 bytes\n"
   })
 }
 
