@@ -543,6 +543,18 @@ test "the store matches a model, with a power cut after each command" (steps: Li
   })
 }
 
+test "the store matches a model, with a full disk for each command but add" (steps: List<Step>)
+    with scenarios {
+  with_store("--max-age 3 --quota 105", () => {
+    var expected = Model { max_age: 3, quota: 105 }
+    for step in steps {
+      room = if step is :add(_) { 1_000_000 } else { 0 }
+      main_host().edit_disk((edit disk) => disk.free_bytes = room)
+      check_step(edit expected, step)
+    }
+  })
+}
+
 // Crashes or fails the disk inside one step, runs the next on whatever that left, and then cuts
 // the power. Returns the model that the store has turned out to match.
 fn check_interruption(before: Model, interrupted: Step, next: Step) -> Model {
