@@ -48,7 +48,8 @@ safe to run again. NOTES.md has the smaller rules.
   each day's file. A command takes effect when it replaces this file. `add` writes its lines before
   that, and `expire` deletes its files after that, so there's nothing to repair on restart. What a
   crash leaves behind is ignored, and the next `expire` deletes it.
-- `reserve` is a little spare room, so that holds and expiry work on a full disk.
+- `reserve` is a little spare room, so that holds and expiry work on a full disk. A command that
+  uses it takes the room back afterward, unless it's killed or another program gets there first.
 
 ## How sure it is
 **Proved,** of the catalog that any command saves, against the one that it loaded:

@@ -49,7 +49,7 @@ pub fn load(folder: Path) -> Catalog {
 
 // When this returns, the catalog survives a kill and a power cut.
 pub fn save(folder: LockedFolder, catalog: Catalog) {
-  claim never uses files except [io.save, io.remove]
+  claim never uses files except [io.save, io.remove, keep_reserve]
   claim before io.save(path, saved, is_durable) {
     path == catalog_path(folder.path) and saved == encode(catalog) and is_durable
   }
@@ -62,10 +62,15 @@ pub fn save(folder: LockedFolder, catalog: Catalog) {
     io.remove(reserve_path(folder.path))
     io.save(catalog_path(folder.path), encoded)
   }
+
+  // This takes back what room it can, before another program does. The change stands either way,
+  // and the next `add` reports a reserve that can't be made.
+  keep_reserve(folder, catalog) catch _ {}
 }
 
 // Expiry has to save a catalog before it can delete anything, so a full disk would stay full. The
 // reserve is a file that `save` can give up then. It has room for this catalog and a few holds.
+// If the disk fills first, it keeps the room that it got.
 pub fn keep_reserve(folder: LockedFolder, catalog: Catalog) {
   claim never uses files except [files.read, io.open_to_write, io.File.add, io.File.sync]
   claim before io.open_to_write(path) { path == reserve_path(folder.path) }
@@ -75,7 +80,13 @@ pub fn keep_reserve(folder: LockedFolder, catalog: Catalog) {
 
   // A disk that compresses would keep no room for zeros.
   reserve = io.open_to_write(reserve_path(folder.path))
-  while reserve.size() < wanted { reserve.add(Random.bytes(block_size)) }
+  while reserve.size() < wanted {
+    reserve.add(Random.bytes(block_size)) catch error {
+      reserve.sync()
+      fail error
+    }
+  }
+
   reserve.sync()
 }
 

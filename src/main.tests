@@ -67,7 +67,8 @@ test "a missing or damaged catalog is never taken for an empty one" with scenari
 
 test "whatever fails, a store is made whole or not at all" with scenarios {
   scenarios.run(main, autostart: false, () => {
-    check_all_or_nothing("s init {roomy}", reads: ["s status"])
+    // The store is whole without its reserve, which the next command makes.
+    check_all_or_nothing("s init {roomy}", reads: ["s status"], ignored_files: ["s/reserve"])
   })
 }
 
