@@ -451,6 +451,7 @@ fn main() -> u8 {
 
   // A file that couldn't be deleted never passes for one that was.
   claim result == 3 or day_file.delete never failed
+  claim not is_asked(:expire) or result == 3 or day_file.sweep called
 
   options = cli.read<Options>("flues") catch e { return cli.report(e) }
   outcome = run(options.store.path(), options.command) catch e {
