@@ -11,6 +11,20 @@ SPEC.md is silent on these. Each has the answer that the program gives today.
 - **Whose midnight ends a day?** UTC's, whatever offset a reading was written with.
 - **What does the quota count?** The bytes of confirmed readings in the day files. It leaves out
   the store's own bookkeeping, and the disk's rounding to blocks.
+- **May a reading be dated in the future?** Yes, however far. Nothing removes it before its day, and
+  it counts toward the quota, so a logger whose clock says 2072 can push every real unheld day out.
+  The alternative is to refuse a reading that's more than a day or so ahead.
+- **Should the quota take days even if the store still won't fit?** Yes. If held days alone are over
+  it, `expire` deletes every unheld day up to yesterday. The alternative is a floor of recent days.
+- **Should a damaged day block new readings?** It does, so one bad byte in today's file stops the
+  logging until midnight, and no command repairs it. Nor do `status` and `hold` notice the damage.
+  The alternative is a command that checks the files, and sets a damaged one aside.
+- **May an older catalog be restored on its own?** No. All that was added since then looks like a
+  crash's leftovers, so the next `expire` deletes it without a word, even from held days. Later
+  holds and expiries are forgotten too. The alternative is to set such lines aside, outside the
+  quota.
+- **Is a last line with no line feed a reading?** No, it stops the batch, since "182.5" may have been
+  cut to "18". A logger that leaves off its last line feed has to add one.
 
 ## Rules that must always hold
 1. A reading that was confirmed is still there, unchanged, until its day expires, whenever the
@@ -24,11 +38,12 @@ SPEC.md is silent on these. Each has the answer that the program gives today.
 7. I'm never shown a reading that nobody added, such as half of one or a damaged one.
 
 ## Other rules
-- A time is in RFC 3339 with an offset, and is kept to the microsecond. It may be in the future. A
-  temperature is any finite number, kept as a 64-bit float. A flue's or a hold's name is one word.
+- A time is in RFC 3339 with an offset, and is kept to the microsecond. A leap second counts as the
+  next day's first. A temperature is any finite number, kept as a 64-bit float. A flue's or a hold's
+  name is one word.
+- `init` refuses a folder that has only `lost+found`, so on a disk of its own, use a subfolder.
 - `add` reads all of its input before it stores any, so a logger runs it once for each batch. It
-  skips blank lines, and one malformed line stops the whole batch. So does a last line with no line
-  feed, since it may be half of a reading.
+  skips blank lines, and one malformed line stops the whole batch.
 - A reading with the same time, flue and temperature as a stored one is kept once. If only the
   temperature differs, both are kept.
 - A hold may cover days that have no readings yet. A name may have several periods, and `release`

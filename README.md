@@ -27,7 +27,7 @@ flues release audit-17
 
 Only `expire` deletes days, so run it daily. It goes by the system's clock. `--max-age 30` keeps
 today and the 30 days before it, in UTC. The quota then takes the oldest unheld days before today,
-until the day files fit.
+until the day files fit. Each line given to `add` has to end with a line feed, even the last.
 
 | Exit code | Meaning |
 |-|-|
@@ -51,6 +51,10 @@ safe to run again. NOTES.md has the smaller rules.
 - `reserve` is a little spare room, so that holds and expiry work on a full disk. A command that
   uses it takes the room back afterward, unless it's killed or another program gets there first.
 
+Back up and restore the folder as a whole, while no command is writing. Use real copies, since a
+command in a copy made of hard links can cut the original's files. A link that leads out of the
+folder isn't followed.
+
 ## How sure it is
 **Proved,** of the catalog that any command saves, against the one that it loaded:
 - A kept day's confirmed length never shrinks. A hold stays until `release` is given its name.
@@ -61,7 +65,7 @@ safe to run again. NOTES.md has the smaller rules.
 - A catalog's bytes read back as the same catalog, and loading never makes one up.
 
 **Proved,** of the file operations that any command makes:
-- It holds the folder's lock from before it loads the catalog until its last write.
+- If it writes, it holds the folder's lock from before it loads the catalog until its last write.
 - A day's file is cut only where its confirmed part ends. It's deleted only by `expire`, after a
   durable save of a catalog that doesn't keep that day. `expire` tries to delete every such file
   that it finds, whatever goes wrong with the others.
@@ -88,10 +92,11 @@ time is found to be in. They end at the code that `main` returns, which lost out
   the same time. A simulation tries faults inside commands, on fixed and generated stores. The built
   program is killed at random, and by strace at each write, cut, sync, rename and deletion of five
   commands on one store. Without strace, that part is reported as skipped.
-- That valid commands are accepted, and that `expire` does delete the files of expired days.
+- That valid commands are accepted, and that the reserve keeps holds and expiry working.
 - What `read` and `status` show, the other messages and the other exit codes. Generated commands
   are compared with a plain model of the store, and the rest have examples.
-- Parsing, finding a time's day, file names, and what happens when output is lost.
+- Parsing, refusing input that's cut short, finding a time's day, file names, and what happens
+  when output is lost.
 
 **Checked on every run:** the checksum of the catalog, and of each day that's read or added to. A
 catalog that's loaded is also refused if it has a day that's both expired and kept, both expired and
