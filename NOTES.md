@@ -23,8 +23,8 @@ SPEC.md is silent on these. Each has the answer that the program gives today.
   crash's leftovers, so the next `expire` deletes it without a word, even from held days. Later
   holds and expiries are forgotten too. The alternative is to set such lines aside, outside the
   quota.
-- **Is a last line with no line feed a reading?** No, it stops the batch, since "182.5" may have been
-  cut to "18". A logger that leaves off its last line feed has to add one.
+- **Is a last line with no line feed a reading?** No, it stops the batch, since "182.5" may have
+  been cut to "18". A logger that leaves off its last line feed has to add one.
 
 ## Rules that must always hold
 1. A reading that was confirmed is still there, unchanged, until its day expires, whenever the
