@@ -564,10 +564,13 @@ fn check_interruption(before: Model, interrupted: Step, next: Step) -> Model {
   if interrupted is :expire_on(today) { set_day(today) }
   ended = simulate(except: [:clock_jump], () => run_step(interrupted))
 
-  var possible: List<Model> = if ended.exit_code is 3 | 137 {
+  var possible: List<Model> = if ended.exit_code is 3 | 137 | 143 {
     [before, finished]  // It failed or was killed, and has taken effect fully or not at all.
-  } else if ended.stderr.starts_with("flues: nothing was added: standard input: ") {
-    expect (ended.exit_code, ended.stdout) == (2, "")
+  } else if interrupted is :add(_) and ended.exit_code == 2 {
+    // Its input couldn't be read. It says so, unless standard error has failed as well.
+    expect ended.stdout == ""
+    expect ended.stderr == ""
+      or ended.stderr.starts_with("flues: nothing was added: standard input: ")
     [before]
   } else {
     // A write to standard error can fail too, and then that line is lost.
