@@ -3,7 +3,7 @@ import tasks
 import time
 import server/scenarios {
   CommandResult, check_all_or_nothing, check_concurrent, checkpoint, main_host, move_clock,
-  power_loss, read_file, remove_file, run_command, start_command, write_file,
+  power_loss, read_file, read_file_bytes, remove_file, run_command, start_command, write_file,
 }
 import ./model { Model, Step, complaint }
 
@@ -474,6 +474,28 @@ test "a store whose catalog is over a megabyte still takes readings" with scenar
     }
 
     expect output_of("add", jan_1) == "added 1 reading\n"
+  })
+}
+
+fn current_catalog() -> List<u8> { read_file_bytes("s/catalog") else panic("there's a store") }
+
+const out_of_date = "the store's catalog is out of date: put back the newest one"
+
+test "last night's catalog doesn't cost the days that were held since" with scenarios {
+  with_store(roomy, () => {
+    _ = output_of("add 2020-03-01T08:00:00Z north 182.5")
+    last_night = current_catalog()
+    _ = output_of("add 2020-03-02T08:00:00Z north 184")
+    _ = output_of("hold audit-17 2020-03-01 2020-03-02")
+    newest = current_catalog()
+
+    write_file("s/catalog", last_night)
+    expect flues("expire") == complaint(3, out_of_date)
+
+    write_file("s/catalog", newest)
+    expect output_of("expire") == "size 72 bytes\n"
+    expect output_of("read")
+      == "2020-03-01T08:00:00.000Z north 182.5\n2020-03-02T08:00:00.000Z north 184\n"
   })
 }
 
