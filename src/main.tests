@@ -578,6 +578,88 @@ test "the store matches a model, with a full disk for each command but add" (ste
   })
 }
 
+fn all_files() -> Map<Text, List<u8>> { main_host().edit_disk((edit disk) => copy disk.files) }
+
+const every_command_but_init: List<Text> = [
+  "status",
+  "read",
+  "add 2027-01-06T08:00:00Z north 186",
+  "hold ann 2027-01-06",
+  "release ann",
+  "limits --quota 0",
+  "expire",
+]
+
+// Checks that this catalog stops every command, and then puts back the one that was there.
+fn check_out_of_date(catalog: [u8]) {
+  newest = current_catalog()
+  write_file("s/catalog", catalog)
+  files = all_files()
+  for command in every_command_but_init { expect flues(command) == complaint(3, out_of_date) }
+  expect flues("init {roomy}").exit_code == 1
+  expect all_files() == files
+  write_file("s/catalog", newest)
+}
+
+test "a copy of the catalog is refused just if the store has changed since" (
+  stock: List<(model.DayOfJanuary, model.Hour)>,
+  steps: Steps,
+  last_step: Step,
+) with scenarios {
+  with_store("--max-age 3 --quota 105", () => {
+    var expected = Model { max_age: 3, quota: 105 }
+    var older = List<List<u8>>()
+    var since_last_change: List<List<u8>> = [current_catalog()]
+    for step in [:add(stock)] + steps {
+      status = expected.status()
+      expect perform(step) == expected.apply(step)
+      power_loss()
+      if expected.status() != status { older.append(replace(edit since_last_change, [])) }
+      since_last_change.push(current_catalog())
+    }
+
+    for catalog in older { check_out_of_date(catalog) }
+    for catalog in since_last_change {
+      write_file("s/catalog", catalog)
+      expect output_of("status") == expected.status()
+    }
+
+    check_step(edit expected, last_step)
+  })
+}
+
+test "a catalog is out of date even if the changes since have canceled out" with scenarios {
+  with_store(roomy, () => {
+    older = current_catalog()
+    _ = output_of("hold ann 2027-01-01")
+    _ = output_of("release ann")
+    check_out_of_date(older)
+  })
+}
+
+// Replaces the whole store, as a restore to an empty folder does.
+fn restore(backup: Map<Text, List<u8>>) {
+  for path, _ in all_files() { remove_file(path) }
+  for path, contents in backup { write_file(path, contents) }
+}
+
+test "a whole backup works, and then no catalog from the history that it replaced does"
+    with scenarios {
+  with_store(roomy, () => {
+    _ = output_of("add", jan_1)
+    backup = all_files()
+
+    // The store that's lost may have got further than the restored one has.
+    for number in 0..each(1..=3) { _ = output_of("hold ann{number} 2027-01-01") }
+    abandoned = current_catalog()
+
+    restore(backup)
+    _ = output_of("add", jan_2)
+    check_out_of_date(abandoned)
+    expect output_of("read") == "{jan_1}{jan_2}"
+  })
+}
+
 // Crashes or fails the disk inside one step, runs the next on whatever that left, and then cuts
 // the power. Returns the model that the store has turned out to match.
 fn check_interruption(before: Model, interrupted: Step, next: Step) -> Model {
