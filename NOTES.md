@@ -19,10 +19,6 @@ SPEC.md is silent on these. Each has the answer that the program gives today.
 - **Should a damaged day block new readings?** It does, so one bad byte in today's file stops the
   logging until midnight, and no command repairs it. Nor do `status` and `hold` notice the damage.
   The alternative is a command that checks the files, and sets a damaged one aside.
-- **May an older catalog be restored on its own?** No. All that was added since then looks like a
-  crash's leftovers, so the next `expire` deletes it without a word, even from held days. Later
-  holds and expiries are forgotten too. The alternative is to set such lines aside, outside the
-  quota.
 - **Is a last line with no line feed a reading?** No, it stops the batch, since "182.5" may have
   been cut to "18". A logger that leaves off its last line feed has to add one.
 
@@ -36,6 +32,9 @@ SPEC.md is silent on these. Each has the answer that the program gives today.
 5. Expiry takes the oldest days first, and only those that the age limit or the quota calls for.
 6. If expiry leaves the store over quota, I'm told.
 7. I'm never shown a reading that nobody added, such as half of one or a damaged one.
+8. Putting back an older catalog alone never costs me a reading or a hold, and never reopens an
+   expired day.
+9. No crash ever locks me out of my store.
 
 ## Other rules
 - A time is in RFC 3339 with an offset, and is kept to the microsecond. A leap second counts as the
@@ -56,6 +55,9 @@ SPEC.md is silent on these. Each has the answer that the program gives today.
 - A day whose file is damaged or can't be read is named and skipped by `read`, which exits with 3.
   It fails any batch that has a reading for it, until its file is restored or the day expires. A
   missing or damaged catalog stops every command.
+- A catalog is out of date once a later change is confirmed, even if other changes have canceled
+  that one out. A command that changes nothing, such as an `expire` that takes no day, leaves copies
+  of the catalog good.
 - A refused `hold` or `release` still saves the catalog, so that its reason survives a power cut.
   If that save fails, it exits with 3.
 - If `expire` can't delete or examine a day's file, it does all the rest, names that file and exits

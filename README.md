@@ -34,7 +34,7 @@ until the day files fit. Each line given to `add` has to end with a line feed, e
 | 0 | Done. The change is confirmed, and survives a kill or a power cut. |
 | 1 | Refused: the day has expired, the hold is unknown, or `init` found files. The rest of an `add` is confirmed. |
 | 2 | A mistake in the arguments or the input. Nothing has changed. |
-| 3 | There's no store, a file is damaged, or the disk failed. Nothing is confirmed, except the days that `expire` lists. |
+| 3 | There's no store, a file is damaged, the catalog is out of date, or the disk failed. Nothing is confirmed, except the days that `expire` lists. |
 | 4 | Expiry is done, but the store is still over quota. |
 | 101 | Standard output couldn't be written, as on a full disk, and standard error says so. This only takes the place of 0, so the change is confirmed. With any other message, 101 is a bug. |
 | 141 | Standard output was a closed pipe, as after `\| head`. The change is confirmed, and a refused reading or being over quota is still reported on standard error. |
@@ -48,12 +48,45 @@ safe to run again. NOTES.md has the smaller rules.
   each day's file. A command takes effect when it replaces this file. `add` writes its lines before
   that, and `expire` deletes its files after that, so there's nothing to repair on restart. What a
   crash leaves behind is ignored, and the next `expire` deletes it.
+- `stamp` has the SHA-256 of the last catalog that was confirmed. If it's damaged, every command
+  stops. Make sure that the catalog is the newest, and then delete `stamp`.
 - `reserve` is a little spare room, so that holds and expiry work on a full disk. A command that
   uses it takes the room back afterward, unless it's killed or another program gets there first.
 
-Back up and restore the folder as a whole, while no command is writing. Use real copies, since a
-command in a copy made of hard links can cut the original's files. A link that leads out of the
-folder isn't followed.
+Back up the folder as a whole, while no command is writing, and restore it to an empty folder. Use
+real copies, since a command in a copy made of hard links can cut the original's files. A link that
+leads out of the folder isn't followed.
+
+### An older catalog
+If the catalog is from before the folder's last confirmed change, every command but `init` says
+that it's out of date, exits with 3 and changes no file. So it does for another store's catalog. Put
+the newest one back, and all works again.
+
+Only `stamp` shows this, so an older catalog is **not** noticed if:
+- `stamp` was put back with it, as when a whole backup is copied over a folder that's in use.
+- `stamp` is missing. It may have been deleted, or the store may be from a version that had none.
+  The next command that writes makes one, and from then on older versions may not open the store.
+- The only changes that it lacks were never confirmed, since their commands were killed or failed.
+
+In the first two cases, the next `add` or `expire` can delete all that came after that catalog, held
+or not. So never delete `stamp` to get past the refusal.
+
+### If the newest catalog is lost
+The readings are still in the day files. Leave that folder as it is, and add them to a new store:
+
+```sh
+tmp/main rescued init --max-age 30 --quota 500M
+for file in data/*.day; do
+  head -n "$(wc -l < "$file")" "$file" | tmp/main rescued add  # leaves out a torn last line
+done
+```
+
+**Place the holds again before you run `expire`.** To see an older catalog's holds and limits, copy
+it alone to an empty folder, and run `status` there. Later holds are lost with the catalog.
+
+So is the list of expired days, and those days take readings again. Lines that a crash left
+unconfirmed come back too, and no checksum vouches for any line. If `add` names a bad line, it has
+stored none of that day, so add a copy of the file without that line.
 
 ## How sure it is
 **Proved,** of the catalog that any command saves, against the one that it loaded:
@@ -63,6 +96,7 @@ folder isn't followed.
 - `expire` leaves held days, today and later days alone. It takes the oldest of the others first,
   until both limits are met, and stops as soon as it can. Only `limits` changes the limits.
 - A catalog's bytes read back as the same catalog, and loading never makes one up.
+- If there's a stamp, a catalog loads only if it has that hash, or records that it follows it.
 
 **Proved,** of the file operations that any command makes:
 - If it writes, it holds the folder's lock from before it loads the catalog until its last write.
@@ -70,6 +104,8 @@ folder isn't followed.
   durable save of a catalog that doesn't keep that day. `expire` tries to delete every such file
   that it finds, whatever goes wrong with the others.
 - The saved catalog confirms more of a day just when those lines were added to its file and synced.
+- A save syncs the folder, replaces the catalog durably, and only then the stamp, with that
+  catalog's hash. The catalog keeps its bytes, or else records the stamp that it follows.
 - `add` writes a line for each reading of its batch that the day doesn't have yet, and no other.
   It refuses a reading just when its day has expired, and writes nothing for that day.
 
@@ -82,16 +118,18 @@ folder isn't followed.
 
 **Where the proofs stop.** They're about one run, and say which calls it makes and in what order.
 They don't model the disk or a crash. They take it that a lock, a sync and an atomic save do their
-jobs, that each day, the catalog and the reserve have different file names, and that nothing else
-edits the folder. They start from the parsed command line and readings, and from the day that a
-time is found to be in. They end at the code that `main` returns, which lost output can turn into
-101 or 141. None says that a command succeeds.
+jobs, that each day, the catalog, the stamp and the reserve have different file names, and that
+nothing else edits the folder. They start from the parsed command line, readings and stamp, and from
+the day that a time is found to be in. They end at the code that `main` returns, which lost output
+can turn into 101 or 141. None says that a command succeeds.
 
 **Only tested:**
 - That the store really survives a kill, a power cut, a full or failing disk, and other commands at
   the same time. A simulation tries faults inside commands, on fixed and generated stores. The built
   program is killed at random, and by strace at each write, cut, sync, rename and deletion of five
   commands on one store. Without strace, that part is reported as skipped.
+- That every older catalog is refused, which takes many runs, and that no fault or other command
+  causes that refusal. Also that a store with no stamp opens, and the rescue of readings above.
 - That valid commands are accepted, and that the reserve keeps holds and expiry working.
 - What `read` and `status` show, the other messages and the other exit codes. Generated commands
   are compared with a plain model of the store, and the rest have examples.

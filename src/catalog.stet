@@ -13,6 +13,9 @@ pub data Extent { readings: Size = 0, bytes: Size = 0, checksum: u32 = 0 }
 // A name may have several periods.
 pub data Hold { name: Name, period: Period }
 
+// The SHA-256 of a catalog's file, by which the folder knows the last one that it confirmed.
+pub data Stamp { digest: List<u8> }
+
 pub data AlreadyExpired { day: Day }
 pub data NoSuchHold {}
 
@@ -21,6 +24,7 @@ pub type Catalog {
   pub readonly kept: Map<Day, Extent> = Map(),
   pub readonly expired: Set<Day> = Set(),
   pub readonly holds: List<Hold> = [],
+  pub readonly follows: Stamp? = none,  // the folder's stamp when this catalog was first saved
 }
   // A held day is never expired.
   // allow(slow-guard): a store has one entry for each expired day, and few holds.
@@ -65,6 +69,13 @@ pub Catalog is Bytes { is_saved = true }
 pub fn Catalog.new(limits: Limits) -> Catalog { Catalog { limits } }
 
 pub fn Catalog.set_limits(edit self, limits: Limits) { @limits = limits }
+
+pub fn Catalog.following(self, stamp: Stamp?) -> Catalog {
+  claim result.follows == stamp and result.limits == @limits and identical(result.kept, @kept)
+  claim identical(result.expired, @expired) and identical(result.holds, @holds)
+
+  Catalog { ..self, follows: stamp }
+}
 
 pub spec fn total_bytes(kept: Map<Day, Extent>) -> Int { kept.values().sum(extent => extent.bytes) }
 

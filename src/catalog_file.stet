@@ -1,22 +1,33 @@
 // The file that has the catalog: a CRC-32, and then the catalog's bytes. It's only ever replaced
 // whole, and that replacement is the moment at which a command takes effect.
+//
+// The file `stamp` has the hash of the last catalog that was confirmed, so that an older one is
+// noticed if it's put back. It's saved after the catalog, and a crash may come between the two, so
+// a catalog also records the stamp that it follows. That gives each change a new hash, too.
 must only panic explicitly
 
 import bytes
+import codec
 import crc
 import io
-import ./catalog { Catalog }
+import sha256
+import ./catalog { Catalog, Stamp }
 import ./locking { LockedFolder }
 
 const checksum_size = 4
+const digest_size = 32
 const block_size = 4096
 
 pub table CatalogProblem | message: Str {
   missing                | "there's no store in that folder: it has no catalog"
   damaged                | "the store's catalog is damaged"
+  out_of_date            | "the store's catalog is out of date: put back the newest one"
+  damaged_stamp          | "the store's stamp is damaged"
 }
 
 fn catalog_path(folder: Path) -> Path { "{folder}/catalog" }
+
+fn stamp_path(folder: Path) -> Path { "{folder}/stamp" }
 
 fn reserve_path(folder: Path) -> Path { "{folder}/reserve" }
 
@@ -34,34 +45,118 @@ fn decode(saved: [u8]) -> Catalog? {
 
 pub proof fn reads_back(catalog: Catalog) { claim decode(encode(catalog)) == catalog }
 
+fn stamp_of(saved: [u8]) -> Stamp { Stamp { digest: copy sha256.sha256(saved)[..] } }
+
+fn stamp_line(stamp: Stamp) -> Text { "{codec.hex(stamp.digest)}\n" }
+
+fn read_if_present(path: Path) -> List<u8>? {
+  io.read(path) catch io.Error { reason: :missing, .. } { return none }
+}
+
+// A store from before there were stamps has none, and nor has one whose `init` was cut short.
+fn load_stamp(folder: Path) -> Stamp? {
+  line = try read_if_present(stamp_path(folder))
+  digest = codec.from_hex(line.trim()) else fail CatalogProblem.damaged_stamp
+  if digest.size != digest_size { fail CatalogProblem.damaged_stamp }
+  Stamp { digest }
+}
+
+fn read_catalog(folder: Path) -> List<u8> {
+  claim if succeeds {
+    last io.read(path) returned saved and path == catalog_path(folder) and saved == result
+  }
+
+  read_if_present(catalog_path(folder)) else fail CatalogProblem.missing
+}
+
 pub fn load(folder: Path) -> Catalog {
   // It never makes up a catalog, such as an empty one in place of one that's missing or damaged.
   claim if succeeds {
-    last io.read(path) returned saved and path == catalog_path(folder) and decode(saved) == result
+    last read_catalog(source) returned saved and source == folder and decode(saved) == result
   }
 
-  saved = io.read(catalog_path(folder)) catch io.Error { reason: :missing, .. } {
-    fail CatalogProblem.missing
+  // If there's a stamp, this is the catalog that it confirms, or one that was saved since.
+  claim if succeeds {
+    last read_catalog returned saved
+      and last load_stamp(source) returned stamp
+      and source == folder
+      and (stamp is none or stamp == stamp_of(saved) or result.follows == stamp)
   }
 
-  decode(saved) else fail CatalogProblem.damaged
+  // Readers take no lock, so a writer may replace both files between the two reads. A catalog
+  // that doesn't match is out of date only if it's still there afterward.
+  var mismatched: List<u8>? = none
+  loop {
+    saved = read_catalog(folder)
+    if mismatched == saved { fail CatalogProblem.out_of_date }
+    catalog = decode(saved) else fail CatalogProblem.damaged
+    stamp = load_stamp(folder) else return catalog
+    if stamp == stamp_of(saved) or catalog.follows == stamp { return catalog }
+    mismatched = saved
+  }
 }
 
-// When this returns, the catalog survives a kill and a power cut.
-pub fn save(folder: LockedFolder, catalog: Catalog) {
-  claim never uses files except [io.save, io.remove, keep_reserve]
-  claim before io.save(path, saved, is_durable) {
-    path == catalog_path(folder.path) and saved == encode(catalog) and is_durable
+// A catalog that hasn't changed keeps its bytes, so that copies of it stay good.
+fn bytes_to_save(folder: Path, catalog: Catalog) -> List<u8> {
+  // These are the bytes that are there already, or else new ones that follow the stamp. So a store
+  // that loaded still does if the run ends before it has saved the next stamp.
+  claim if succeeds {
+    (decode(result) == catalog and read_if_present(catalog_path(folder)) returned some(result))
+      or (last load_stamp(stamped) returned stamp
+        and stamped == folder
+        and result == encode(catalog.following(stamp)))
   }
 
-  claim before io.remove(path) { path == reserve_path(folder.path) }
+  if read_if_present(catalog_path(folder)) is some(saved) and decode(saved) == catalog {
+    return saved
+  }
+
+  encode(catalog.following(load_stamp(folder)))
+}
+
+// Replaces a file durably, and gives up the reserve if there's no room otherwise.
+fn replace_file(folder: LockedFolder, path: Path, contents: [u8]) {
+  claim never uses files except [io.save, io.remove]
+  claim before io.save(target, saved, is_durable) {
+    target == path and saved == contents and is_durable
+  }
+
+  claim before io.remove(removed) { removed == reserve_path(folder.path) }
   claim if succeeds { last io.save returned _ }
 
-  encoded = encode(catalog)
-  io.save(catalog_path(folder.path), encoded) catch io.Error { reason: :full, .. } {
+  io.save(path, contents) catch io.Error { reason: :full, .. } {
     io.remove(reserve_path(folder.path))
-    io.save(catalog_path(folder.path), encoded)
+    io.save(path, contents)
   }
+}
+
+// When this returns, the catalog survives a kill and a power cut, and no older one will load.
+pub fn save(folder: LockedFolder, catalog: Catalog) {
+  claim never uses files except [files.read, io.sync, replace_file, keep_reserve]
+  claim before bytes_to_save(source, given) { source == folder.path and identical(given, catalog) }
+
+  // The folder is synced, then the catalog is durable, and only then does the stamp name it.
+  claim before replace_file(_, path, contents) {
+    io.sync(folder.path) returned _
+      and last bytes_to_save returned saved
+      and if replace_file never called {
+        path == catalog_path(folder.path) and contents == saved
+      } else {
+        replace_file(_, catalog_path(folder.path), saved) returned _
+          and path == stamp_path(folder.path)
+          and contents == stamp_line(stamp_of(saved))
+      }
+  }
+
+  claim if succeeds { replace_file.calls.size == 2 and replace_file never failed }
+
+  // An earlier run may have been killed before its stamp was durable. If a power cut then kept a
+  // catalog that follows that stamp, and lost the stamp, the two would never match again.
+  io.sync(folder.path)
+
+  saved = bytes_to_save(folder.path, catalog)
+  replace_file(folder, catalog_path(folder.path), saved)
+  replace_file(folder, stamp_path(folder.path), stamp_line(stamp_of(saved)))
 
   // This takes back what room it can, before another program does. The change stands either way,
   // and the next `add` reports a reserve that can't be made.

@@ -1,4 +1,5 @@
 // These tests run the real main on a simulated machine.
+import codec
 import tasks
 import time
 import server/scenarios {
@@ -67,8 +68,9 @@ test "a missing or damaged catalog is never taken for an empty one" with scenari
 
 test "whatever fails, a store is made whole or not at all" with scenarios {
   scenarios.run(main, autostart: false, () => {
-    // The store is whole without its reserve, which the next command makes.
-    check_all_or_nothing("s init {roomy}", reads: ["s status"], ignored_files: ["s/reserve"])
+    // The store is whole without its reserve and its stamp, which the next command makes.
+    made_later: List<Text> = ["s/reserve", "s/stamp"]
+    check_all_or_nothing("s init {roomy}", reads: ["s status"], ignored_files: made_later)
   })
 }
 
@@ -657,6 +659,84 @@ test "a whole backup works, and then no catalog from the history that it replace
     _ = output_of("add", jan_2)
     check_out_of_date(abandoned)
     expect output_of("read") == "{jan_1}{jan_2}"
+  })
+}
+
+test "a damaged stamp stops every command, until it's deleted" with scenarios {
+  with_store(roomy, () => {
+    older = current_catalog()
+    _ = output_of("add", jan_1)
+    write_file("s/stamp", each("", "junk", "00ff\n"))
+    for command in every_command_but_init {
+      expect flues(command) == complaint(3, "the store's stamp is damaged")
+    }
+
+    remove_file("s/stamp")
+    expect output_of("expire") == "size 35 bytes\n"
+    check_out_of_date(older)
+  })
+}
+
+const far_ahead = "2072-03-01T08:00:00.000Z north 183\n"
+
+// The program wrote this before it had stamps. January 1 has expired, and January 2 is held under
+// the name 2027-01-01.
+const first_version_catalog = "9149bd0b84415fb770bc8538af82c251458d1a00001004a102df30cdde4a323032"
+  + "372d30312d303182c090f8bb4a323032372d30312d30324a323032372d30312d3032614a323032372d30312d30"
+  + "31644a323037322d30332d3031833b9f87abb5b5011bd6725d0618234a323032372d30312d3032833b9f87abb5b5011b98d076461823"
+
+fn with_first_version_store(scene: fn()) {
+  with_store("--max-age 4 --quota 1M", () => {
+    write_file("s/catalog", codec.from_hex(first_version_catalog) else panic("that's hex"))
+    write_file("s/2027-01-02.day", jan_2)
+    write_file("s/2072-03-01.day", far_ahead)
+    remove_file("s/stamp")
+    scene()
+  })
+}
+
+test "a store with no stamp opens, and is guarded from its next change on" with scenarios {
+  with_first_version_store(() => {
+    unstamped = current_catalog()
+    expect output_of("read") == "{jan_2}{far_ahead}"
+    if each(true, false) {
+      expect output_of("expire") == "size 70 bytes\n"
+      expect current_catalog() == unstamped
+    }
+
+    if each(true, false) { fill_disk() }
+    _ = output_of("hold audit 2027-01-02")
+    check_out_of_date(unstamped)
+    expect output_of("release audit") == "released audit\n"
+  })
+}
+
+test "whatever fails, a store's first stamp doesn't lock it" with scenarios {
+  with_first_version_store(() => {
+    check_all_or_nothing("s add", input: jan_3, reads: ["s status", "s read"])
+  })
+}
+
+// A sync that fails leaves a rename that isn't durable, just as a kill before the sync does.
+test "a power cut in the command after one that broke off doesn't lock the store" with scenarios {
+  with_store(roomy, () => {
+    older = current_catalog()
+    _ = output_of("add", jan_1)
+    (failing_change, last_change, seed) = (each(0..14), each(0..14), each(0..12))
+    main_host().edit_disk((edit disk) => disk.failing_changes = [failing_change])
+    _ = flues("hold ann 2027-01-01")
+
+    main_host().edit_disk((edit disk) => {
+      disk.failing_changes = []
+      disk.power_loss_after = last_change
+    })
+
+    _ = flues("hold bob 2027-01-01")
+    main_host().edit_disk((edit disk) => disk.restart(seed))
+
+    expect output_of("read") == jan_1
+    write_file("s/catalog", older)
+    expect flues("read") == complaint(3, out_of_date)
   })
 }
 

@@ -157,7 +157,7 @@ def kill_while_making_reserve():
 
             output_of("expire")
             names = set(os.listdir(STORE))
-            assert names <= {"catalog", "reserve", f"{HELD}.day"}, (call, number, names)
+            assert names <= {"catalog", "reserve", "stamp", f"{HELD}.day"}, (call, number, names)
 
 
 def kill_at_chosen_calls():

@@ -27,4 +27,4 @@ cat years busy_day | cmp - all
 "$PROGRAM" store expire > expiry
 test "$(grep -c '^expired ' expiry)" = 3650
 "$PROGRAM" store read | cmp - busy_day
-test "$(ls store | tr '\n' ' ')" = "2020-01-01.day catalog reserve "
+test "$(ls store | tr '\n' ' ')" = "2020-01-01.day catalog reserve stamp "

@@ -73,3 +73,26 @@ command = [os.environ["PROGRAM"], "store", "expire"]
 result = subprocess.run(command, stdout=writer, stderr=subprocess.PIPE, text=True)
 assert result.returncode == -signal.SIGPIPE and "still over quota" in result.stderr, result
 PYTHON
+
+# An older catalog stops the store, and README.md's recipe then saves the readings.
+cp store/catalog older
+expect_exit 0 add "$(days_ago 1)T08:00:00Z" north 182.5
+expect_exit 0 read
+mv out confirmed
+test "$(cat store/stamp)  store/catalog" = "$(sha256sum store/catalog)"
+
+cp older store/catalog
+printf '%s' "${held}T11:00:00.000Z north 18" >> "store/$held.day"
+expect_exit 3 expire
+expect_text err "out of date"
+
+"$PROGRAM" rescued init --max-age 30 --quota 500M > /dev/null
+for file in store/*.day; do
+  head -n "$(wc -l < "$file")" "$file" | "$PROGRAM" rescued add > /dev/null
+done
+"$PROGRAM" rescued read | diff confirmed -
+
+mkdir alone
+cp older alone/catalog
+"$PROGRAM" alone status > out
+expect_text out "hold audit: $held"
