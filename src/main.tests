@@ -319,6 +319,25 @@ test "an expiry with the clock far ahead doesn't shut out the days to come" with
   })
 }
 
+test "a logger whose clock is far ahead doesn't push a real day out" with scenarios {
+  with_store("--max-age 36500 --quota 80", () => {
+    year = each(2072, 2972)
+    days = ["{year}-03-01", "2020-03-01", "{year}-03-02"]
+    added = flues("add", days.map(day => "{day}T08:00:00Z north 182.5\n").join(""))
+
+    expect output_of("expire") == "size 37 bytes\n"
+    expect added == CommandResult {
+      exit_code: 1,
+      stdout: "added 1 reading\n",
+      stderr: """
+        flues: refused 1 reading for {year}-03-01, which is after tomorrow
+        flues: refused 1 reading for {year}-03-02, which is after tomorrow
+
+        """,
+    }
+  })
+}
+
 test "expiry deletes what crashes left behind, and nothing else" with scenarios {
   with_store("--max-age 4 --quota 1M", () => {
     _ = output_of("add", "{jan_1}{jan_2}{jan_3}")
