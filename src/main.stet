@@ -85,6 +85,16 @@ claim before catalog_file.save(_, now) {
   last cli.read<Options> returned options and has_asked_limits(now, options.command)
 }
 
+// The store gains no day that's after tomorrow by the clock.
+claim before catalog_file.save(_, now) {
+  every catalog_file.load(_) returned was {
+    (every day, _ in now.kept { was.kept.has(day) })
+      or any Clock.now() returned moment {
+        rules.begins_no_far_day(was, now, Day.containing(moment))
+      }
+  }
+}
+
 // A day's file is cut only where its confirmed part ends, by the store's latest catalog. It's never
 // cut after this run has added to it.
 claim before day_file.open_at(folder, day, size) {

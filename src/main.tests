@@ -762,19 +762,23 @@ test "a power cut in the command after one that broke off doesn't lock the store
 // Crashes or fails the disk inside one step, runs the next on whatever that left, and then cuts
 // the power. Returns the model that the store has turned out to match.
 fn check_interruption(before: Model, interrupted: Step, next: Step) -> Model {
-  var finished = before
+  var unchanged = before, finished = before
   normal_end = finished.apply(interrupted)
-  if interrupted is :expire_on(today) { set_day(today) }
+  if interrupted is :expire_on(today) {
+    set_day(today)
+    unchanged.today = today
+  }
+
   ended = simulate(except: [:clock_jump], () => run_step(interrupted))
 
   var possible: List<Model> = if ended.exit_code is 3 | 137 | 143 {
-    [before, finished]  // It failed or was killed, and has taken effect fully or not at all.
+    [unchanged, finished]  // It failed or was killed, and has taken effect fully or not at all.
   } else if interrupted is :add(_) and ended.exit_code == 2 {
     // Its input couldn't be read. It says so, unless standard error has failed as well.
     expect ended.stdout == ""
     expect ended.stderr == ""
       or ended.stderr.starts_with("flues: nothing was added: standard input: ")
-    [before]
+    [unchanged]
   } else {
     // A write to standard error can fail too, and then that line is lost.
     expect (ended.exit_code, ended.stdout) == (normal_end.exit_code, normal_end.stdout)

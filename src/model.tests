@@ -26,6 +26,7 @@ pub data Model {
   readings: List<(DayOfJanuary, Hour)> = [],
   holds: List<(Inspector, Int, Int)> = [],
   gone: List<Int> = [],
+  today: Int = 6,  // the clock stays where the last expiry set it
 }
 
 fn date(day: Int) -> Text { "2027-01-0{day}" }
@@ -115,7 +116,8 @@ pub fn Model.apply(edit self, step: Step) -> CommandResult {
 fn Model.add(edit self, batch: [(DayOfJanuary, Hour)]) -> CommandResult {
   var added = 0, repeated = 0, refused = Map<Int, Int>()
   for reading in batch {
-    if @gone.has(reading.0) {
+    is_new_day = @lines_of(reading.0).is_empty()
+    if @gone.has(reading.0) or (is_new_day and reading.0 >= @today + 2) {
       refused.increment(reading.0)
     } else if @readings.has(reading) {
       repeated += 1
@@ -132,15 +134,15 @@ fn Model.add(edit self, batch: [(DayOfJanuary, Hour)]) -> CommandResult {
 
   for day, count in refused {
     ended.exit_code = 1
-    ended.stderr.add(
-      "flues: refused {some_of(count, "reading")} for {date(day)}, which has expired\n"
-    )
+    why = if @gone.has(day) { "has expired" } else { "is after tomorrow" }
+    ended.stderr.add("flues: refused {some_of(count, "reading")} for {date(day)}, which {why}\n")
   }
 
   ended
 }
 
 fn Model.expire(edit self, today: Int) -> CommandResult {
+  @today = today
   gone_before = @gone.size
   for day in 1..today - @max_age { @expire_unless_held(day) }
   for day in 1..today {

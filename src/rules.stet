@@ -26,6 +26,11 @@ pub spec fn keeps_expired_days_gone(was: Catalog, now: Catalog) -> Bool {
   every day in was.expired { now.expired.has(day) and not now.kept.has(day) }
 }
 
+// A day after tomorrow never gets its first reading, since no expiry could then remove it.
+pub spec fn begins_no_far_day(was: Catalog, now: Catalog, today: Day) -> Bool {
+  every day, _ in now.kept { was.kept.has(day) or Int(day) - Int(today) <= 1 }
+}
+
 // Rule 5. Expiry takes the oldest days first, and just those that the limits call for.
 pub spec fn is_due_expiry(was: Catalog, now: Catalog, today: Day) -> Bool {
   oldest_allowed = Int(today) - was.limits.max_age_days
