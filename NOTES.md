@@ -11,9 +11,6 @@ SPEC.md is silent on these. Each has the answer that the program gives today.
 - **Whose midnight ends a day?** UTC's, whatever offset a reading was written with.
 - **What does the quota count?** The bytes of confirmed readings in the day files. It leaves out
   the store's own bookkeeping, and the disk's rounding to blocks.
-- **May a reading be dated in the future?** Yes, however far. Nothing removes it before its day, and
-  it counts toward the quota, so a logger whose clock says 2072 can push every real unheld day out.
-  The alternative is to refuse a reading that's more than a day or so ahead.
 - **Should the quota take days even if the store still won't fit?** Yes. If held days alone are over
   it, `expire` deletes every unheld day up to yesterday. The alternative is a floor of recent days.
 - **Should a damaged day block new readings?** It does, so one bad byte in today's file stops the
@@ -28,13 +25,14 @@ SPEC.md is silent on these. Each has the answer that the program gives today.
 2. A hold that was confirmed is still there until I release it.
 3. A held day is never expired.
 4. A day that has expired stays gone. It shows no readings and takes none, even after a crash
-   halfway through its deletion. Every other day takes late readings.
+   halfway through its deletion.
 5. Expiry takes the oldest days first, and only those that the age limit or the quota calls for.
 6. If expiry leaves the store over quota, I'm told.
 7. I'm never shown a reading that nobody added, such as half of one or a damaged one.
 8. Putting back an older catalog alone never costs me a reading or a hold, and never reopens an
    expired day.
 9. No crash ever locks me out of my store.
+10. A reading is refused only if its day has expired, or is after tomorrow and has no readings yet.
 
 ## Other rules
 - A time is in RFC 3339 with an offset, and is kept to the microsecond. A leap second counts as the
@@ -45,8 +43,11 @@ SPEC.md is silent on these. Each has the answer that the program gives today.
   skips blank lines, and one malformed line stops the whole batch.
 - A reading with the same time, flue and temperature as a stored one is kept once. If only the
   temperature differs, both are kept.
-- A hold may cover days that have no readings yet. A name may have several periods, and `release`
-  removes them all. A day stays held while any hold covers it.
+- A day after tomorrow that has readings already stays, and counts toward the quota. A refusal
+  leaves no mark, so a day takes readings when its time comes. An expired day is refused as expired,
+  whatever the clock says.
+- A hold may cover days that have no readings yet, however far ahead. A name may have several
+  periods, and `release` removes them all. A day stays held while any hold covers it.
 - If any day of a hold has expired, none of its days is held.
 - `read` prints in order of time, and then of flue. If its period has expired days, it prints the
   rest, names those days and exits with 1. So it does for a day that expires while it runs.

@@ -27,12 +27,15 @@ flues release audit-17
 
 Only `expire` deletes days, so run it daily. It goes by the system's clock. `--max-age 30` keeps
 today and the 30 days before it, in UTC. The quota then takes the oldest unheld days before today,
-until the day files fit. Each line given to `add` has to end with a line feed, even the last.
+until the day files fit.
+
+Each line given to `add` has to end with a line feed, even the last. `add` refuses a reading whose
+UTC day is after tomorrow by the system's clock, held or not, unless that day has readings already.
 
 | Exit code | Meaning |
 |-|-|
 | 0 | Done. The change is confirmed, and survives a kill or a power cut. |
-| 1 | Refused: the day has expired, the hold is unknown, or `init` found files. The rest of an `add` is confirmed. |
+| 1 | Refused: the day has expired or is after tomorrow, the hold is unknown, or `init` found files. The rest of an `add` is confirmed. |
 | 2 | A mistake in the arguments or the input. Nothing has changed. |
 | 3 | There's no store, a file is damaged, the catalog is out of date, or the disk failed. Nothing is confirmed, except the days that `expire` lists. |
 | 4 | Expiry is done, but the store is still over quota. |
@@ -86,13 +89,15 @@ it alone to an empty folder, and run `status` there. Later holds are lost with t
 
 So is the list of expired days, and those days take readings again. Lines that a crash left
 unconfirmed come back too, and no checksum vouches for any line. If `add` names a bad line, it has
-stored none of that day, so add a copy of the file without that line.
+stored none of that day, so add a copy of the file without that line. A day after tomorrow is
+refused until its time comes.
 
 ## How sure it is
 **Proved,** of the catalog that any command saves, against the one that it loaded:
 - A kept day's confirmed length never shrinks. A hold stays until `release` is given its name.
 - A held day is never expired. An expired day stays expired, and has no readings.
 - A day expires only by `expire`, and only if it had readings.
+- No day after tomorrow gets its first reading.
 - `expire` leaves held days, today and later days alone. It takes the oldest of the others first,
   until both limits are met, and stops as soon as it can. Only `limits` changes the limits.
 - A catalog's bytes read back as the same catalog, and loading never makes one up.
@@ -107,7 +112,8 @@ stored none of that day, so add a copy of the file without that line.
 - A save syncs the folder, replaces the catalog durably, and only then the stamp, with that
   catalog's hash. The catalog keeps its bytes, or else records the stamp that it follows.
 - `add` writes a line for each reading of its batch that the day doesn't have yet, and no other.
-  It refuses a reading just when its day has expired, and writes nothing for that day.
+  It refuses a reading just when its day has expired, or is after tomorrow and has no readings. It
+  writes nothing for that day.
 
 **Proved,** of what you're told:
 - A command that changes the store exits with 0 only after a durable save of the catalog. That has

@@ -16,6 +16,12 @@ pub data Hold { name: Name, period: Period }
 // The SHA-256 of a catalog's file, by which the folder knows the last one that it confirmed.
 pub data Stamp { digest: List<u8> }
 
+// Why a day takes no readings.
+pub table WhyClosed | message: Str {
+  expired           | "has expired"
+  after_tomorrow    | "is after tomorrow"
+}
+
 pub data AlreadyExpired { day: Day }
 pub data NoSuchHold {}
 
@@ -93,6 +99,16 @@ pub fn Catalog.excess(self) -> Int? {
 
   excess = @size() - @limits.quota_bytes
   if excess > 0 { excess } else { none }
+}
+
+// Returns none if the day takes readings. One that has some does, even if the clock has gone back.
+pub fn Catalog.why_closed(self, day: Day, today: Day) -> WhyClosed? {
+  claim (result == :expired) == @expired.has(day)
+  claim (result is none)
+    == (@kept.has(day) or (not @expired.has(day) and Int(day) - Int(today) < 2))
+
+  if @expired.has(day) { return :expired }
+  if not @kept.has(day) and Int(day) > Int(today) + 1 { :after_tomorrow } else { none }
 }
 
 pub fn Catalog.record(edit self, day: Day, extent: Extent) {

@@ -292,8 +292,8 @@ fn add(folder: Path, words: ReadingWords) -> Outcome {
   receipt = store.add(folder, batch)
 
   // The warnings come first, since printing to a closed pipe ends the program.
-  for day, count in receipt.refused {
-    warn("refused {counted(count, "reading")} for {day}, which has expired")
+  for day, refusal in receipt.refused {
+    warn("refused {counted(refusal.readings, "reading")} for {day}, which {refusal.reason.message}")
   }
 
   Console.print("added {counted(receipt.added, "reading")}")

@@ -338,6 +338,60 @@ test "a logger whose clock is far ahead doesn't push a real day out" with scenar
   })
 }
 
+test "tomorrow's last moment is accepted, and the next isn't until its time comes" with scenarios {
+  with_store(roomy, () => {
+    set_clock(each("2027-01-06T00:00:00Z", "2027-01-06T23:59:59Z"))
+    if each(true, false) { _ = output_of("hold audit 2027-01-01 9999-12-31") }
+    _ = output_of("add 2027-01-07T23:59:59.999999Z north 187")
+    _ = output_of("add 2027-01-08T00:30:00+01:00 north 187")
+
+    files = all_files()
+    too_early = "2027-01-08T00:00:00Z north 188\n2027-01-07T23:30:00-01:00 north 188\n"
+    expect flues("add", too_early) == complaint(
+      1,
+      "refused 2 readings for 2027-01-08, which is after tomorrow",
+      stdout: "added 0 readings\n",
+    )
+    expect all_files() == files
+
+    set_clock("2027-01-07T00:00:00Z")
+    expect output_of("add", too_early) == "added 2 readings\n"
+  })
+}
+
+test "with the clock far behind, a day that has readings takes more" with scenarios {
+  with_store("--max-age 4 --quota 1M", () => {
+    _ = output_of("add", "{jan_1}{jan_2}")
+    _ = output_of("expire")
+    set_clock("2001-01-01T00:00:00Z")
+
+    expect flues("add", "{late_jan_1}{late_jan_2}{jan_3}") == CommandResult {
+      exit_code: 1,
+      stdout: "added 1 reading\n",
+      stderr: """
+        flues: refused 1 reading for 2027-01-01, which has expired
+        flues: refused 1 reading for 2027-01-03, which is after tomorrow
+
+        """,
+    }
+
+    expect output_of("read") == "{jan_2}{late_jan_2}"
+  })
+}
+
+test "a far day that a store already has stays, takes more and counts toward the quota"
+    with scenarios {
+  with_first_version_store(() => {
+    expect output_of("add 2072-03-01T09:00:00Z south 171") == "added 1 reading\n"
+    _ = output_of("limits --quota 100")
+    expect flues("expire") == complaint(
+      4,
+      "still over quota by 5 bytes: what's left is held, or from today on",
+      stdout: "size 105 bytes, over quota by 5\n",
+    )
+  })
+}
+
 test "expiry deletes what crashes left behind, and nothing else" with scenarios {
   with_store("--max-age 4 --quota 1M", () => {
     _ = output_of("add", "{jan_1}{jan_2}{jan_3}")

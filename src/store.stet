@@ -5,7 +5,7 @@
 // about to confirm what that one did.
 import file_trees
 import io
-import ./catalog { Catalog, Extent, Hold, Limits }
+import ./catalog { Catalog, Extent, Hold, Limits, WhyClosed }
 import ./catalog_file
 import ./day_file { Addition }
 import ./days { Day }
@@ -48,16 +48,20 @@ pub fn release(folder: Path, name: Name) {
   _ = change_catalog(folder, (edit catalog) => catalog.release(name))
 }
 
-pub data Receipt {
-  added: Size = 0,
-  repeated: Size = 0,
-  refused: Map<Day, Size> = Map(),  // how many readings came for each day that has expired
-}
+pub data Refusal { readings: Size, reason: WhyClosed }
 
-spec fn Receipt.refuses_just_expired_days(self, batch: [Reading], catalog: Catalog) -> Bool {
-  (every day, _ in @refused { catalog.expired.has(day) }) and every reading in batch {
-    if catalog.expired.has(reading.day()) { @refused.has(reading.day()) }
-  }
+pub data Receipt { added: Size = 0, repeated: Size = 0, refused: Map<Day, Refusal> = Map() }
+
+spec fn Receipt.refuses_just_closed_days(
+  self,
+  batch: [Reading],
+  catalog: Catalog,
+  today: Day,
+) -> Bool {
+  (every day, refusal in @refused { catalog.why_closed(day, today) == refusal.reason })
+    and every reading in batch {
+      catalog.why_closed(reading.day(), today) is none or @refused.has(reading.day())
+    }
 }
 
 data Plan { receipt: Receipt = Receipt {}, additions: Map<Day, Addition> = Map() }
@@ -83,9 +87,15 @@ spec fn is_planned(day: Day, plan: Plan) -> Bool {
 }
 
 // Works out what to write for each day, and records that in the catalog. It changes no file.
-fn plan_batch(folder: Path, edit catalog: Catalog, batch: [Reading]) -> Plan {
+fn plan_batch(folder: Path, edit catalog: Catalog, batch: [Reading], today: Day) -> Plan {
   claim if succeeds { differs_by(old catalog, catalog, result.additions) }
-  claim if succeeds { result.receipt.refuses_just_expired_days(batch, old catalog) }
+  claim if succeeds {
+    result.receipt.refuses_just_closed_days(batch, old catalog, today)
+  }
+
+  claim if succeeds {
+    every day, _ in result.additions { (old catalog).why_closed(day, today) is none }
+  }
 
   // Each day that isn't refused is planned with just its own readings, and no plan is dropped.
   claim before day_file.plan_addition(_, day, _, arrivals) {
@@ -107,8 +117,8 @@ fn plan_batch(folder: Path, edit catalog: Catalog, batch: [Reading]) -> Plan {
     invariant differs_by(old catalog, catalog, plan.additions)
     invariant every done, _ in by_day { _rest.has(done) or is_planned(done, plan) }
 
-    if catalog.expired.has(day) {
-      plan.receipt.refused[day] = arrivals.size
+    if catalog.why_closed(day, today) is some(reason) {
+      plan.receipt.refused[day] = Refusal { readings: arrivals.size, reason }
       continue
     }
 
@@ -129,18 +139,22 @@ fn plan_batch(folder: Path, edit catalog: Catalog, batch: [Reading]) -> Plan {
 // The lines go to the day files first, and count for nothing until the catalog is saved. So a
 // crash keeps the whole batch or none of it, however many days it has.
 pub fn add(folder: Path, batch: [Reading]) -> Receipt {
-  // Nothing is written for a day that has expired.
+  // Nothing is written for a day that has expired, or is closed by the clock.
   claim before day_file.append(_, addition) {
-    last catalog_file.load(_) returned loaded and not loaded.expired.has(addition.day)
+    last catalog_file.load(_) returned loaded
+      and last Clock.now() returned moment
+      and loaded.why_closed(addition.day, Day.containing(moment)) is none
   }
 
-  // Its readings are refused, and no others are.
+  // Such a day's readings are refused, and no others are.
   claim if succeeds {
-    last catalog_file.load(_) returned loaded and result.refuses_just_expired_days(batch, loaded)
+    last catalog_file.load(_) returned loaded
+      and last Clock.now() returned moment
+      and result.refuses_just_closed_days(batch, loaded, Day.containing(moment))
   }
 
   // All that's planned for the batch is written, and nothing else.
-  claim before plan_batch(_, _, planned) { identical(planned, batch) }
+  claim before plan_batch(_, _, planned, _) { identical(planned, batch) }
   claim before day_file.append(_, addition) { day_file.plan_addition returned addition }
   claim if succeeds {
     last plan_batch returned plan
@@ -154,7 +168,10 @@ pub fn add(folder: Path, batch: [Reading]) -> Receipt {
 
   locked = locking.lock(folder)
   var catalog = catalog_file.load(folder)
-  Plan { receipt, additions } = take plan_batch(folder, edit catalog, batch)
+
+  // The clock is read only now, since the wait for the lock may have run past midnight.
+  today = Day.containing(Clock.now())
+  Plan { receipt, additions } = take plan_batch(folder, edit catalog, batch, today)
 
   // This comes first, so that readings never take the room that expiry needs.
   catalog_file.keep_reserve(locked, catalog)
