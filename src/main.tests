@@ -507,6 +507,19 @@ test "a hold that can't be honored in full is refused" with scenarios {
   })
 }
 
+test "a hold whose name was forgotten doesn't pass for a hold of its last day" with scenarios {
+  with_store(roomy, () => {
+    files = all_files()
+    ran = flues("hold {each("2020-03-01 2020-03-05", "2020-02-30 2020-03-01 2020-03-05")}")
+    expect (ran.exit_code, ran.stdout) == (2, "")
+    expect ran.stderr.contains("a hold's name can't be a date")
+    expect all_files() == files
+
+    expect output_of("hold visit-2020-03-01 2020-03-01 2972-03-01")
+      == "held 2020-03-01 to 2972-03-01 for visit-2020-03-01\n"
+  })
+}
+
 test "whatever fails, a hold or a limit is changed whole or not at all" with scenarios {
   with_store(roomy, () => {
     _ = output_of("hold ann 2027-01-01")
