@@ -6,6 +6,7 @@ import server/scenarios {
   CommandResult, check_all_or_nothing, check_concurrent, checkpoint, main_host, move_clock,
   power_loss, read_file, read_file_bytes, remove_file, run_command, start_command, write_file,
 }
+import ./days { Day }
 import ./model { Model, Step, complaint }
 
 fn set_clock(timestamp: Str) {
@@ -517,6 +518,36 @@ test "a hold whose name was forgotten doesn't pass for a hold of its last day" w
 
     expect output_of("hold visit-2020-03-01 2020-03-01 2972-03-01")
       == "held 2020-03-01 to 2972-03-01 for visit-2020-03-01\n"
+  })
+}
+
+// Checks that a hold gets this name, unless it's a date with any digits in it.
+fn check_hold_name(name: Str) {
+  shape = name.bytes.map(byte => if '0' <= byte <= '9' { u8('0') } else { byte })
+  files = all_files()
+  ran = flues("hold -- {name} 2027-01-01{each("", " 2027-01-02")}")
+  if shape == "0000-00-00".bytes {
+    expect (ran.exit_code, ran.stdout) == (2, "")
+    expect ran.stderr.contains("a hold's name can't be a date")
+    expect all_files() == files
+  } else {
+    expect ran.exit_code == 0
+    expect output_of("release -- {name}") == "released {name}\n"
+  }
+}
+
+test "nothing that passes for a day can name a hold" (day: Day) with scenarios {
+  with_store(roomy, () => check_hold_name("{day}"))
+}
+
+test "a name that's one slip from a date is refused just if it keeps the shape" with scenarios {
+  with_store(roomy, () => {
+    date = "2020-03-01"
+    at = each(0..=date.size)
+    rest_at = each(at..=min(at + 1, date.size))
+    check_hold_name(
+      "{date[..at]}{each("", "0", "9", "-", "+", "/", ":", "x", "٣")}{date[rest_at..]}"
+    )
   })
 }
 
