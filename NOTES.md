@@ -48,6 +48,8 @@ SPEC.md is silent on these. Each has the answer that the program gives today.
   whatever the clock says.
 - A hold may cover days that have no readings yet, however far ahead. A name may have several
   periods, and `release` removes them all. A day stays held while any hold covers it.
+- A new hold's name can't have the shape `0000-00-00`, with any digits, whether or not there's such
+  a day. A hold that already has such a name stays, and can be released.
 - If any day of a hold has expired, none of its days is held.
 - `read` prints in order of time, and then of flue. If its period has expired days, it prints the
   rest, names those days and exits with 1. So it does for a day that expires while it runs.

@@ -15,7 +15,7 @@ flues add <<END
 2020-03-01T08:00:00Z south 171
 2020-03-02T08:00:00Z north 183.25
 END
-flues hold audit-17 2020-03-01                  # NAME FIRST [LAST]
+flues hold audit-17 2020-03-01                  # NAME FIRST [LAST]; NAME can't be a date
 flues expire                                    # expired 2020-03-02
 flues add 2020-03-02T09:00:00Z north 180        # refused: that day has expired
 flues read 2020-03-01 --flue north              # [FIRST [LAST]]
@@ -139,8 +139,8 @@ can turn into 101 or 141. None says that a command succeeds.
 - That valid commands are accepted, and that the reserve keeps holds and expiry working.
 - What `read` and `status` show, the other messages and the other exit codes. Generated commands
   are compared with a plain model of the store, and the rest have examples.
-- Parsing, refusing input that's cut short, finding a time's day, file names, and what happens
-  when output is lost.
+- Parsing, refusing input that's cut short or a hold's name that's a date, finding a time's day,
+  file names, and what happens when output is lost.
 
 **Checked on every run:** the checksum of the catalog, and of each day that's read or added to. A
 catalog that's loaded is also refused if it has a day that's both expired and kept, both expired and

@@ -164,7 +164,7 @@ type Command =
   | limits(NewLimits)  // change the age limit or the quota
   | add(reading: ReadingWords)  // add TIME FLUE CELSIUS, or else such lines from standard input
   | read(first: Day?, last: Day?, ReadFilter)  // print the readings of a day, a period or all days
-  | hold(name: Name, first: Day, last: Day?)  // protect a day or a period from expiry
+  | hold(name: NewHoldName, first: Day, last: Day?)  // protect a day or a period from expiry
   | release(name: Name)  // remove the holds that have this name
   | expire  // delete the oldest days, as the limits require
   | status  // show what the store has
@@ -180,6 +180,16 @@ data NewLimits {
 }
 
 type ReadingWords = List<Text> where it.size is 0 | 3, "has to be TIME FLUE CELSIUS"
+
+// If the name were left out, the first day would take its place. Older stores may have such names,
+// so `release` takes any.
+type NewHoldName = Name where not is_shaped_like_date(it), "a hold's name can't be a date"
+
+fn is_shaped_like_date(text: Str) -> Bool {
+  text.size == 10 and every at, byte in text.bytes {
+    if at is 4 | 7 { byte == '-' } else { '0' <= byte <= '9' }
+  }
+}
 
 data ReadFilter {
   flue: Name?,  // print only this flue's readings

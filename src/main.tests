@@ -551,6 +551,18 @@ test "a name that's one slip from a date is refused just if it keeps the shape" 
   })
 }
 
+test "a hold that's already named like a date stays, and can be released" with scenarios {
+  with_first_version_store(() => {
+    expect flues("hold 2027-01-01 2027-01-03").exit_code == 2
+    _ = output_of("limits --max-age 0")
+    expect output_of("expire") == "size 70 bytes\n"
+    expect output_of("status").contains("hold 2027-01-01: 2027-01-02\n")
+
+    expect output_of("release 2027-01-01") == "released 2027-01-01\n"
+    expect output_of("expire") == "expired 2027-01-02\nsize 35 bytes\n"
+  })
+}
+
 test "whatever fails, a hold or a limit is changed whole or not at all" with scenarios {
   with_store(roomy, () => {
     _ = output_of("hold ann 2027-01-01")
