@@ -1,23 +1,9 @@
 # Notes
 
 ## Open questions
-SPEC.md is silent on these. Each has the answer that the program gives today.
-
-- **May the quota expire today?** No, and nor a later day. An expired day refuses readings, so the
-  plant would lose the rest of today's too. The store stays over quota, and says so.
-- **Does a day with no readings expire?** No. Only a day that `expire` has deleted refuses
-  readings. So an old day can be filled in, and one run with a wrong clock can't shut the store to
-  all the days up to that date. Such a run does delete the unheld days that look too old to it.
-- **Whose midnight ends a day?** UTC's, whatever offset a reading was written with.
-- **What does the quota count?** The bytes of confirmed readings in the day files. It leaves out
-  the store's own bookkeeping, and the disk's rounding to blocks.
-- **Should the quota take days even if the store still won't fit?** Yes. If held days alone are over
-  it, `expire` deletes every unheld day up to yesterday. The alternative is a floor of recent days.
-- **Should a damaged day block new readings?** It does, so one bad byte in today's file stops the
-  logging until midnight, and no command repairs it. Nor do `status` and `hold` notice the damage.
-  The alternative is a command that checks the files, and sets a damaged one aside.
-- **Is a last line with no line feed a reading?** No, it stops the batch, since "182.5" may have
-  been cut to "18". A logger that leaves off its last line feed has to add one.
+- **Should a store whose `stamp` has been deleted still open?** It does, as one from before there
+  were stamps, and nothing then shows whether its catalog is the newest. The alternative is to refuse
+  it, which would also shut out a backup of just the catalog and the day files.
 
 ## Rules that must always hold
 1. A reading that was confirmed is still there, unchanged, until its day expires, whenever the
@@ -35,12 +21,20 @@ SPEC.md is silent on these. Each has the answer that the program gives today.
 10. A reading is refused only if its day has expired, or is after tomorrow and has no readings yet.
 
 ## Other rules
+- Days end at UTC midnight, whatever offset a reading was written with.
+- The quota never takes today or a later day. It takes every other unheld day if need be, even if
+  the store still won't fit.
+- The quota counts the bytes of confirmed readings only. It leaves out the store's own bookkeeping,
+  and the disk's rounding to blocks.
+- A day with no readings doesn't expire, so an old day can be filled in.
+- `expire` trusts the system's clock. If that's wrong, it deletes the unheld days that look too old.
 - A time is in RFC 3339 with an offset, and is kept to the microsecond. A leap second counts as the
   next day's first. A temperature is any finite number, kept as a 64-bit float. A flue's or a hold's
   name is one word.
 - `init` refuses a folder that has only `lost+found`, so on a disk of its own, use a subfolder.
 - `add` reads all of its input before it stores any, so a logger runs it once for each batch. It
-  skips blank lines, and one malformed line stops the whole batch.
+  skips blank lines, and one malformed line stops the whole batch. So does a last line with no line
+  feed, since "182.5" may have been cut to "18".
 - A reading with the same time, flue and temperature as a stored one is kept once. If only the
   temperature differs, both are kept.
 - A day after tomorrow that has readings already stays, and counts toward the quota. A refusal
@@ -56,8 +50,9 @@ SPEC.md is silent on these. Each has the answer that the program gives today.
 - Commands that write wait for each other. `read` and `status` hold nobody up, and so may show a
   change just before it's confirmed.
 - A day whose file is damaged or can't be read is named and skipped by `read`, which exits with 3.
-  It fails any batch that has a reading for it, until its file is restored or the day expires. A
-  missing or damaged catalog stops every command.
+  It fails any batch that has a reading for it, until its file is restored or the day expires. No
+  command repairs it, and `status` and `hold` don't notice the damage.
+- A missing or damaged catalog stops every command.
 - A catalog is out of date once a later change is confirmed, even if other changes have canceled
   that one out. A command that changes nothing, such as an `expire` that takes no day, leaves copies
   of the catalog good.
