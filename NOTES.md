@@ -2,8 +2,8 @@
 
 ## Open questions
 - **Should a store whose `stamp` has been deleted still open?** It does, as one from before there
-  were stamps, and nothing then shows whether its catalog is the newest. The alternative is to refuse
-  it, which would also shut out a backup of just the catalog and the day files.
+  were stamps, and nothing then shows whether its catalog is the newest. The alternative is to
+  refuse it, which would also shut out a backup of just the catalog and the day files.
 
 ## Rules that must always hold
 1. A reading that was confirmed is still there, unchanged, until its day expires, whenever the

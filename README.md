@@ -52,7 +52,8 @@ safe to run again. NOTES.md has the smaller rules.
   that, and `expire` deletes its files after that, so there's nothing to repair on restart. What a
   crash leaves behind is ignored, and the next `expire` deletes it.
 - `stamp` has the SHA-256 of the last catalog that was confirmed. If it's damaged, every command
-  stops. Make sure that the catalog is the newest, and then delete `stamp`.
+  stops, and says so or else that the catalog is out of date. Delete it only if you're sure that the
+  catalog is the newest.
 - `reserve` is a little spare room, so that holds and expiry work on a full disk. A command that
   uses it takes the room back afterward, unless it's killed or another program gets there first.
 
@@ -62,8 +63,8 @@ leads out of the folder isn't followed.
 
 ### An older catalog
 If the catalog is from before the folder's last confirmed change, every command but `init` says
-that it's out of date, exits with 3 and changes no file. So it does for another store's catalog. Put
-the newest one back, and all works again.
+that it's out of date, exits with 3 and changes no file. Put the newest one back, and all works
+again.
 
 Only `stamp` shows this, so an older catalog is **not** noticed if:
 - `stamp` was put back with it, as when a whole backup is copied over a folder that's in use.
@@ -72,7 +73,7 @@ Only `stamp` shows this, so an older catalog is **not** noticed if:
 - The only changes that it lacks were never confirmed, since their commands were killed or failed.
 
 In the first two cases, the next `add` or `expire` can delete all that came after that catalog, held
-or not. So never delete `stamp` to get past the refusal.
+or not. So never delete `stamp` to make an older catalog open.
 
 ### If the newest catalog is lost
 The readings are still in the day files. Leave that folder as it is, and add them to a new store:
@@ -134,8 +135,8 @@ can turn into 101 or 141. None says that a command succeeds.
   the same time. A simulation tries faults inside commands, on fixed and generated stores. The built
   program is killed at random, and by strace at each write, cut, sync, rename and deletion of five
   commands on one store. Without strace, that part is reported as skipped.
-- That every older catalog is refused, which takes many runs, and that no fault or other command
-  causes that refusal. Also that a store with no stamp opens, and the rescue of readings above.
+- That an older catalog never matches the stamp, and so is refused, and that no fault or other
+  command causes that refusal. Also that a store with no stamp opens, and the rescue above.
 - That valid commands are accepted, and that the reserve keeps holds and expiry working.
 - What `read` and `status` show, the other messages and the other exit codes. Generated commands
   are compared with a plain model of the store, and the rest have examples.
