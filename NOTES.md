@@ -1,9 +1,13 @@
 # Notes
 
 ## Open questions
-- **Should a store whose `stamp` has been deleted still open?** It does, as one from before there
-  were stamps, and nothing then shows whether its catalog is the newest. The alternative is to
-  refuse it, which would also shut out a backup of just the catalog and the day files.
+- **Should `add` log through a file that the disk fails to read?** The ticket counts an unreadable
+  file as damage, and also has a disk error fail the batch. `add` logs through a file that's wrong,
+  missing, forbidden or not a file. Any other error, such as an I/O error, fails the batch, though
+  `check`, `hold` and `restore` count it as damage.
+- **Should a backup serve if a crash left whole unconfirmed lines at the end of its copy,** where
+  the store has since confirmed others? It doesn't until those lines are taken off. Trying every
+  place to cut it would give a wrong file many chances to match a 32-bit checksum.
 
 ## Rules that must always hold
 1. A reading that was confirmed is still there, unchanged, until its day expires, whenever the
@@ -19,6 +23,10 @@
    expired day.
 9. No crash ever locks me out of my store.
 10. A reading is refused only if its day has expired, or is after tomorrow and has no readings yet.
+11. `check` never passes a day that `read` can't show in full.
+12. Neither logging through damage nor restoring ever costs me a confirmed reading, or shows one
+    that wasn't confirmed.
+13. No backup brings an expired day back.
 
 ## Other rules
 - Days end at UTC midnight, whatever offset a reading was written with.
@@ -35,7 +43,7 @@
 - `add` reads all of its input before it stores any, so a logger runs it once for each batch. It
   skips blank lines, and one malformed line stops the whole batch. So does a last line with no line
   feed, since "182.5" may have been cut to "18".
-- A reading with the same time, flue and temperature as a stored one is kept once. If only the
+- A reading with the same time, flue and temperature as a readable one is kept once. If only the
   temperature differs, both are kept.
 - A day after tomorrow that has readings already stays, and counts toward the quota. A refusal
   leaves no mark, so a day takes readings when its time comes. An expired day is refused as expired,
@@ -47,12 +55,22 @@
 - If any day of a hold has expired, none of its days is held.
 - `read` prints in order of time, and then of flue. If its period has expired days, it prints the
   rest, names those days and exits with 1. So it does for a day that expires while it runs.
-- Commands that write wait for each other. `read` and `status` hold nobody up, and so may show a
-  change just before it's confirmed.
-- A day whose file is damaged or can't be read is named and skipped by `read`, which exits with 3.
-  It fails any batch that has a reading for it, until its file is restored or the day expires. No
-  command repairs it, and `status` and `hold` don't notice the damage.
-- A missing or damaged catalog stops every command.
+- Commands that write wait for each other. `read`, `check` and `status` hold nobody up, and so may
+  show a change just before it's confirmed.
+- A day is damaged if any of its files is. All the readings in that file are unreadable, and `read`
+  shows those of the day's other files, names the day and exits with 3.
+- `add` names only the damaged days that its batch has readings for. A refused `hold` names none.
+- `check` leaves out a day that has expired, even while it runs, and says nothing of it.
+- A reading that was sent again after damage counts twice, in `status` and toward the quota, until
+  `restore` mends its day. A day that was mended by hand isn't damaged, so `restore` leaves it with
+  its files and its count.
+- `restore` mends a day only if that one backup has a good copy of each of its damaged files, under
+  the same name. A shorter copy's torn last line is ignored. A copy that can't be read is named on
+  standard error, and isn't a good one.
+- If `restore` can't write a day or clear away its old files, it does all the rest, says so on
+  standard error and exits with 3. A day that it couldn't write gets no line on standard output.
+  The next `restore` or `expire` clears away what's left.
+- A missing or damaged catalog stops every command. A store whose `stamp` was deleted still opens.
 - A catalog is out of date once a later change is confirmed, even if other changes have canceled
   that one out. A command that changes nothing, such as an `expire` that takes no day, leaves copies
   of the catalog good.
