@@ -101,6 +101,12 @@ pub fn Catalog.excess(self) -> Int? {
   if excess > 0 { excess } else { none }
 }
 
+// Returns the kept days of the period, or else all of them, oldest first.
+pub fn Catalog.days_in(self, period: Period?) -> List<Day> {
+  wanted = period else return @kept.keys().sorted()
+  @kept.keys().filter(day => wanted.has(day)).sorted()
+}
+
 // Returns none if the day takes readings. One that has some does, even if the clock has gone back.
 pub fn Catalog.why_closed(self, day: Day, today: Day) -> WhyClosed? {
   claim (result == :expired) == @expired.has(day)

@@ -168,6 +168,7 @@ type Command =
   | release(name: Name)  // remove the holds that have this name
   | expire  // delete the oldest days, as the limits require
   | status  // show what the store has
+  | check(first: Day?, last: Day?)  // look for damage in a day, a period or all days
 
 data FirstLimits {
   max_age: Size,     // how many days to keep before today
@@ -350,10 +351,11 @@ fn print_readings(folder: Path, period: Period?, filter: ReadFilter) -> Outcome 
 }
 
 fn place_hold(folder: Path, hold: Hold) -> Outcome {
-  store.place_hold(folder, hold) catch AlreadyExpired(gone) {
+  damaged = store.place_hold(folder, hold) catch AlreadyExpired(gone) {
     return complain(:refused, "nothing was held: {gone.day} has expired")
   }
 
+  for damage in damaged { warn("{DamagedDay { day: damage.day }}") }
   Console.print("held {hold.period} for {hold.name}")
   :done
 }
@@ -407,6 +409,10 @@ fn expire(folder: Path) -> Outcome {
   if excess is none { :done } else { :over_quota }
 }
 
+fn held_note(catalog: Catalog, day: Day) -> Text {
+  if catalog.is_held(day) { ", held" } else { "" }
+}
+
 fn status(folder: Path) -> Outcome {
   catalog = catalog_file.load(folder)
   print_limits(catalog.limits)
@@ -415,11 +421,26 @@ fn status(folder: Path) -> Outcome {
   for hold in catalog.holds { Console.print("hold {hold.name}: {hold.period}") }
   for day in catalog.kept.keys().sorted() {
     extent = catalog.kept[day]
-    note = if catalog.is_held(day) { ", held" } else { "" }
+    note = held_note(catalog, day)
     Console.print("day {day}: {counted(extent.readings, "reading")}, {extent.bytes} bytes{note}")
   }
 
   :done
+}
+
+fn check(folder: Path, period: Period?) -> Outcome {
+  // It changes nothing, and holds nobody up.
+  claim never uses files except [files.read]
+  claim never uses io.lock
+
+  found = store.check(folder, period)
+  for damage in found.damaged {
+    note = held_note(found.catalog, damage.day)
+    Console.print("damaged {damage.day}: {counted(damage.unreadable, "reading")} unreadable{note}")
+  }
+
+  Console.print("checked {counted(found.checked, "day")}, {found.damaged.size} damaged")
+  if found.damaged.is_empty() { :done } else { :failed }
 }
 
 data BackwardPeriod {}
@@ -442,13 +463,14 @@ fn run(folder: Path, command: Command) -> Outcome {
     :release(name) => release(folder, name)
     :expire => expire(folder)
     :status => status(folder)
+    :check(first, last) => check(folder, first.map(day => period_of(day, last)))
   }
 }
 
 // Whether a catalog has been saved that has what the command asks for.
 spec fn is_confirmed(command: Command) -> Bool {
   match command {
-    :read(_, _, _) | :status => true
+    :read(_, _, _) | :status | :check(_, _) => true
     :init(_) | :limits(_) | :expire => catalog_file.save returned _
     :add(_) => last store.add returned receipt and receipt.refused.is_empty()
     :hold(name, first, last) => last catalog_file.save(_, saved) returned _

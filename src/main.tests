@@ -57,7 +57,7 @@ test "init leaves alone a folder that has anything in it" with scenarios {
 
 test "a missing or damaged catalog is never taken for an empty one" with scenarios {
   with_store(roomy, () => {
-    command = each("status", "limits --max-age 1")
+    command = each("status", "check", "limits --max-age 1")
     expect run_command("elsewhere {command}")
       == complaint(3, "there's no store in that folder: it has no catalog")
 
@@ -714,6 +714,7 @@ fn all_files() -> Map<Text, List<u8>> { main_host().edit_disk((edit disk) => cop
 const every_command_but_init: List<Text> = [
   "status",
   "read",
+  "check",
   "add 2027-01-06T08:00:00Z north 186",
   "hold ann 2027-01-06",
   "release ann",
@@ -1003,5 +1004,57 @@ test "when a hold races an expiry and a late reading, a confirmed hold keeps its
     } else {
       expect ran[0].exit_code == 1 and output_of("read") == ""
     }
+  })
+}
+
+test "check lists the damaged days of its period, and changes nothing" with scenarios {
+  with_store(roomy, () => {
+    expect output_of("check") == "checked 0 days, 0 damaged\n"
+    _ = output_of("add", "{jan_3}{jan_2}{jan_1}{late_jan_1}")
+    _ = output_of("hold audit 2027-01-01")
+    do_harm(each(Harm.all[1..]), "s/2027-01-01.day")
+    do_harm(:edited, "s/2027-01-02.day")
+
+    // A crash left these.
+    write_file("s/2027-01-03.day", "{jan_3}2027-01")
+    write_file("s/2027-01-04.day", "2027-01")
+
+    files = all_files()
+    expect flues("check") == CommandResult {
+      exit_code: 3,
+      stdout: """
+        damaged 2027-01-01: 2 readings unreadable, held
+        damaged 2027-01-02: 1 reading unreadable
+        checked 3 days, 2 damaged
+
+        """,
+    }
+
+    expect flues("check 2027-01-02 2027-01-09").stdout.ends_with("checked 2 days, 1 damaged\n")
+    expect output_of("check 2027-01-03") == "checked 1 day, 0 damaged\n"
+    expect flues("check 2027-01-02 2027-01-01") == complaint(2, "the last day is before the first")
+    expect all_files() == files
+  })
+}
+
+const jan_1_is_damaged = "the file for 2027-01-01 is damaged"
+
+test "a hold names the damaged days of its period, and holds them" with scenarios {
+  with_store(roomy, () => {
+    _ = output_of("add", "{jan_1}{jan_2}{jan_3}")
+    do_harm(each(Harm.all[1..]), "s/2027-01-01.day")
+    do_harm(:edited, "s/2027-01-03.day")
+    expect flues("hold audit 2027-01-01 2027-01-02")
+      == complaint(0, jan_1_is_damaged, stdout: "held 2027-01-01 to 2027-01-02 for audit\n")
+    expect output_of("status").contains("day 2027-01-01: 1 reading, 35 bytes, held\n")
+  })
+}
+
+test "a command beside check causes no false alarm" with scenarios {
+  with_store("--max-age 3 --quota 1M", () => {
+    _ = output_of("add", "{jan_1}{jan_2}{jan_3}")
+    other = each(Concurrent.all).arguments
+    (first, second) = each(("s check", other), (other, "s check"))
+    check_concurrent(first, second, reads: ["s status"])
   })
 }

@@ -8,7 +8,7 @@ import io
 import ./catalog { Catalog, Extent, Hold, Limits, WhyClosed }
 import ./catalog_file
 import ./day_file { Addition }
-import ./days { Day }
+import ./days { Day, Period }
 import ./locking
 import ./readings { Name, Reading }
 
@@ -35,13 +35,20 @@ pub fn set_limits(folder: Path, max_age_days: Size?, quota_bytes: Size?) -> Limi
   changed.limits
 }
 
-pub fn place_hold(folder: Path, hold: Hold) {
+// Returns the damage in the hold's period.
+pub fn place_hold(folder: Path, hold: Hold) -> List<Damage> {
   // A hold is confirmed only once a catalog that has it is durable.
   claim if succeeds {
     last catalog_file.save(_, saved) returned _ and saved.holds.has(hold)
   }
 
-  _ = change_catalog(folder, (edit catalog) => catalog.place_hold(hold))
+  var damaged = List<Damage>()
+  _ = change_catalog(folder, (edit catalog) => {
+    catalog.place_hold(hold)
+    damaged = find_damage(folder, catalog, catalog.days_in(hold.period))
+  })
+
+  damaged
 }
 
 pub fn release(folder: Path, name: Name) {
@@ -196,6 +203,42 @@ pub fn read_day(folder: Path, catalog: Catalog, day: Day) -> List<Reading>? {
     // Readers take no lock, so the file may be missing because its day has just expired.
     if catalog_file.load(folder).expired.has(day) { return none }
     fail damage
+  }
+}
+
+pub data Damage { day: Day, unreadable: Int }
+
+// Loads each of these kept days just as `read` does, so that the two can't disagree.
+fn find_damage(folder: Path, catalog: Catalog, days: [Day]) -> List<Damage> {
+  var damaged = List<Damage>()
+  for day in days {
+    extent = catalog.kept[day]
+    _ = day_file.load(folder, day, extent) catch _ {
+      damaged.push(Damage { day, unreadable: extent.readings })
+    }
+  }
+
+  damaged
+}
+
+pub data Findings { catalog: Catalog, checked: Size, damaged: List<Damage> }
+
+pub fn check(folder: Path, period: Period?) -> Findings {
+  var catalog = catalog_file.load(folder)
+  loop {
+    days = catalog.days_in(period)
+    damaged = find_damage(folder, catalog, days)
+
+    // Readers take no lock, so a file may be missing because a writer has just done away with it.
+    if not damaged.is_empty() {
+      latest = catalog_file.load(folder)
+      if damaged.any(damage => latest.expired.has(damage.day)) {
+        catalog = latest
+        continue
+      }
+    }
+
+    return Findings { catalog, checked: days.size, damaged }
   }
 }
 
