@@ -9,6 +9,46 @@ pub data Limits { max_age_days: Size, quota_bytes: Size }
 // The confirmed part of a day's file, which begins at its first byte.
 pub data Extent { readings: Size = 0, bytes: Size = 0, checksum: u32 = 0 }
 
+pub Extent is Bytes
+
+// One of a day's files. A day that has never been damaged has only number 0.
+pub data DayFile { day: Day, number: Size }
+
+// A day's readings are in parts, oldest first, each in a file of its own. Only the last part grows,
+// and a new one begins only if that one is damaged.
+pub data KeptDay { parts: List<Extent> = [] }
+
+pub KeptDay is Bytes {
+  version = 2
+  fn upgrade(take old: Extent) -> KeptDay { KeptDay { parts: [old] } }
+}
+
+pub fn KeptDay.readings(self) -> Int { @parts.sum(extent => extent.readings) }
+
+pub spec fn bytes_of(kept: KeptDay) -> Int { kept.parts.sum(extent => extent.bytes) }
+
+pub fn KeptDay.bytes(self) -> Int { @parts.sum(extent => extent.bytes) }
+
+pub fn KeptDay.has_readings(self) -> Bool {
+  not @parts.is_empty() and @parts.all(extent => extent.readings > 0)
+}
+
+// Whether each of the earlier parts is still in the same file, and is no shorter.
+pub spec fn KeptDay.extends(self, earlier: KeptDay) -> Bool {
+  every at, extent in earlier.parts { @parts.get(at) is some(now) and now.bytes >= extent.bytes }
+}
+
+// Whether this file has the last part, or would begin the next.
+pub spec fn KeptDay.may_grow_in(self, number: Size) -> Bool {
+  @parts.size - 1 <= number <= @parts.size
+}
+
+pub fn KeptDay.extent_in(self, number: Size) -> Extent? { @parts.get(number) }
+
+pub fn KeptDay.with_extent(self, number: Size, extent: Extent) -> KeptDay {
+  KeptDay { parts: @parts.first_items(number) + [extent] }
+}
+
 // Holds have names, so that one inspector's release doesn't expose a day that another still needs.
 // A name may have several periods.
 pub data Hold { name: Name, period: Period }
@@ -27,7 +67,7 @@ pub data NoSuchHold {}
 
 pub type Catalog {
   pub readonly limits: Limits,
-  pub readonly kept: Map<Day, Extent> = Map(),
+  pub readonly kept: Map<Day, KeptDay> = Map(),
   pub readonly expired: Set<Day> = Set(),
   pub readonly holds: List<Hold> = [],
   pub readonly follows: Stamp? = none,  // the folder's stamp when this catalog was first saved
@@ -39,7 +79,7 @@ pub type Catalog {
   }
 
   // A day is kept only once it has a reading.
-  claim every _, extent in @kept { extent.readings > 0 }
+  claim every _, kept in @kept { kept.has_readings() }
 
   // A day that has expired has no readings, and stays expired.
   claim every day in @expired { not @kept.has(day) }
@@ -49,8 +89,8 @@ pub type Catalog {
 
   // A day's readings leave the catalog only when it expires.
   claim every method {
-    every day, extent in old @kept {
-      @expired.has(day) or (@kept.get(day) is some(now) and now.bytes >= extent.bytes)
+    every day, kept in old @kept {
+      @expired.has(day) or (@kept.get(day) is some(now) and now.extends(kept))
     }
   }
 
@@ -61,7 +101,7 @@ pub type Catalog {
 
   claim every method {
     every day in @expired {
-      (old @expired).has(day) or ((old @kept).get(day) is some(extent) and extent.readings > 0)
+      (old @expired).has(day) or ((old @kept).get(day) is some(kept) and kept.has_readings())
     }
   }
 
@@ -83,14 +123,16 @@ pub fn Catalog.following(self, stamp: Stamp?) -> Catalog {
   Catalog { ..self, follows: stamp }
 }
 
-pub spec fn total_bytes(kept: Map<Day, Extent>) -> Int { kept.values().sum(extent => extent.bytes) }
+pub spec fn total_bytes(days: Map<Day, KeptDay>) -> Int {
+  days.values().sum(kept => bytes_of(kept))
+}
 
 // Whether the day is over, and no hold covers it.
 pub spec fn may_go(day: Day, today: Day, holds: [Hold]) -> Bool {
   day < today and every hold in holds { day < hold.period.first or day > hold.period.last }
 }
 
-pub fn Catalog.size(self) -> Int { @kept.values().sum(extent => extent.bytes) }
+pub fn Catalog.size(self) -> Int { @kept.values().sum(kept => kept.bytes()) }
 
 // Returns how many bytes the store is over its quota by, or none if it fits.
 pub fn Catalog.excess(self) -> Int? {
@@ -117,13 +159,18 @@ pub fn Catalog.why_closed(self, day: Day, today: Day) -> WhyClosed? {
   if not @kept.has(day) and Int(day) > Int(today) + 1 { :after_tomorrow } else { none }
 }
 
-pub fn Catalog.record(edit self, day: Day, extent: Extent) {
-  proved require not @expired.has(day)
-  proved require extent.readings > 0
-  proved require if @kept.get(day) is some(before) { extent.bytes >= before.bytes }
-  claim @kept.get(day) == extent
+// Returns none if nothing in the file is confirmed.
+pub fn Catalog.extent_of(self, file: DayFile) -> Extent? {
+  (try @kept.get(file.day)).extent_in(file.number)
+}
 
-  @kept[day] = extent
+pub fn Catalog.record(edit self, day: Day, kept: KeptDay) {
+  proved require not @expired.has(day)
+  proved require kept.has_readings()
+  proved require if @kept.get(day) is some(before) { kept.extends(before) }
+  claim @kept.get(day) == kept
+
+  @kept[day] = kept
 }
 
 pub fn Catalog.is_held(self, day: Day) -> Bool { @holds.any(hold => hold.period.has(day)) }
@@ -159,12 +206,12 @@ pub fn Catalog.expire(edit self, today: Day) -> List<Day> {
   spec quota = (old @limits).quota_bytes
 
   // Held days, today and later days are left exactly as they were.
-  claim every day, extent in old @kept {
-    if not may_go(day, today, @holds) { @kept.get(day) == extent }
+  claim every day, kept in old @kept {
+    if not may_go(day, today, @holds) { @kept.get(day) == kept }
   }
 
   // So is every other day that stays.
-  claim every day, extent in @kept { (old @kept).get(day) == extent }
+  claim every day, kept in @kept { (old @kept).get(day) == kept }
 
   // The result has just the days that have now expired.
   claim every day: Day {
@@ -186,7 +233,7 @@ pub fn Catalog.expire(edit self, today: Day) -> List<Day> {
   // No day goes without need: it was too old, or the store wouldn't fit with it.
   claim if result.last() is some(newest) {
     Int(newest) < oldest_allowed
-      or ((old @kept).get(newest) is some(extent) and total_bytes(@kept) + extent.bytes > quota)
+      or ((old @kept).get(newest) is some(kept) and total_bytes(@kept) + bytes_of(kept) > quota)
   }
 
   claim result.is_sorted()
@@ -210,7 +257,7 @@ pub fn Catalog.expire(edit self, today: Day) -> List<Day> {
 
     if @is_protected(day, today) { continue }
     if @limits.is_too_old(day, today) or size > @limits.quota_bytes {
-      size -= @kept[day].bytes
+      size -= @kept[day].bytes()
       @kept.swap_remove(day)
       @expired.add(day)
       gone.push(day)

@@ -1,9 +1,11 @@
 // A day's file has a line for each reading, in the order in which they arrived. It only ever grows
 // at its end. The catalog says how much of it is confirmed, so whatever a crash has left after
 // that is ignored, and needs no parsing.
+//
+// A damaged file is never written to. The day's later readings go to a file with the next number.
 import crc
 import io
-import ./catalog { Catalog, Extent }
+import ./catalog { Catalog, DayFile, Extent, KeptDay }
 import ./days { Day }
 import ./locking { LockedFolder }
 import ./readings { Reading }
@@ -16,44 +18,115 @@ pub DamagedDay is Shown {
 }
 
 // The lines to write after the part of a day's file that's confirmed, and its extent with them.
-pub data Addition { day: Day, start: Size, lines: List<u8>, extent: Extent }
+pub data Addition { file: DayFile, start: Size, lines: List<u8>, extent: Extent }
 
-// Whether the lines go right after this extent, and the new extent covers just it and them.
-pub spec fn Addition.continues(self, extent: Extent) -> Bool {
-  @start == extent.bytes
+// Whether the lines go right after all that the day has, and the new extent covers just them and
+// what their file had.
+pub spec fn Addition.continues(self, kept: KeptDay) -> Bool {
+  extent = kept.extent_in(@file.number) else Extent {}
+  kept.may_grow_in(@file.number)
+    and @start == extent.bytes
     and @extent.bytes == extent.bytes + @lines.size
     and @extent.checksum == crc.crc32(extent.checksum, @lines)
 }
 
-fn path(folder: Path, day: Day) -> Path { "{folder}/{day}.day" }
+fn name_of(file: DayFile) -> Text {
+  if file.number == 0 { "{file.day}.day" } else { "{file.day}.part{file.number}.day" }
+}
 
-fn day_of(name: Str) -> Day? { Day.read(try name.strip_suffix(".day")) }
+fn path(folder: Path, file: DayFile) -> Path { "{folder}/{name_of(file)}" }
 
-fn confirmed_bytes(folder: Path, day: Day, extent: Extent) -> List<u8> {
+fn file_named(name: Str) -> DayFile? {
+  (date, digits) = (try name.strip_suffix(".day")).cut_text(".part")
+  number = try Size.of(try (digits else "0").parse_digits(10))
+  file = DayFile { day: try Day.read(date), number }
+  if name_of(file) == name { file } else { none }
+}
+
+test "a file is known by its name" (file: DayFile) { expect file_named(name_of(file)) == file }
+
+expect file_named("2027-01-01.part{each("", "0", "01", "x")}.day") is none
+
+fn confirmed_bytes(folder: Path, file: DayFile, extent: Extent) -> List<u8> {
   claim if succeeds {
-    result.size == extent.bytes and (result.is_empty() or crc.crc32(0, result) == extent.checksum)
+    result.size == extent.bytes and crc.crc32(0, result) == extent.checksum
   }
 
-  if extent.bytes == 0 { return [] }
-  file = io.open(path(folder, day)) catch io.Error { reason: :missing, .. } {
-    fail DamagedDay { day }
-  }
-
-  confirmed = file.read_exact(0, extent.bytes) else fail DamagedDay { day }
-  if crc.crc32(0, confirmed) != extent.checksum { fail DamagedDay { day } }
+  damage = DamagedDay { day: file.day }
+  opened = io.open(path(folder, file)) catch io.Error { reason: :missing, .. } { fail damage }
+  confirmed = opened.read_exact(0, extent.bytes) else fail damage
+  if crc.crc32(0, confirmed) != extent.checksum { fail damage }
   confirmed
 }
 
-// Returns the day's confirmed readings, in order of time and then of flue.
-pub fn load(folder: Path, day: Day, extent: Extent) -> List<Reading> {
-  var loaded = List<Reading>()
-  for line in confirmed_bytes(folder, day, extent).split('\n') {
+// The confirmed lines of one of a day's parts, and the file that has them.
+data SoundPart { file: DayFile, lines: List<u8> }
+
+fn read_part(folder: Path, day: Day, kept: KeptDay, at: Size) -> SoundPart {
+  file = DayFile { day, number: at }
+  SoundPart { file, lines: confirmed_bytes(folder, file, kept.parts[at]) }
+}
+
+fn parse(day: Day, lines: [u8]) -> List<Reading> {
+  var parsed = List<Reading>()
+  for line in lines.split('\n') {
     if line.is_empty() { continue }
-    loaded.push(Reading.parse(line) catch _ { fail DamagedDay { day } })
+    parsed.push(Reading.parse(line) catch _ { fail DamagedDay { day } })
   }
 
-  loaded.sort_by(reading => (reading.time, reading.flue[..], reading.celsius))
-  loaded
+  parsed
+}
+
+// The readings of a day's sound files, how many the others have, and what's wrong with those.
+pub data Contents { readings: List<Reading> = [], unreadable: Int = 0, problems: List<Text> = [] }
+
+pub fn Contents.is_damaged(self) -> Bool { not @problems.is_empty() }
+
+// The readings are in the order in which they arrived. One may be in several files.
+pub fn load(folder: Path, day: Day, kept: KeptDay) -> Contents {
+  var contents = Contents {}
+  for at, extent in kept.parts {
+    parsed = parse(day, read_part(folder, day, kept, at).lines) catch e {
+      contents.unreadable += extent.readings
+      contents.problems.push_unique(match e {
+        DamagedDay(damage) => "{damage}"
+        io.Error(error) => error.unquoted()
+      })
+
+      continue
+    }
+
+    contents.readings.append(parsed)
+  }
+
+  contents
+}
+
+// The lines of a day's sound files, and the file that takes its next ones.
+data Readable { lines: List<u8>, next_file: DayFile, is_damaged: Bool }
+
+// It fails on an error that's the disk's or the system's, and not one file's.
+fn readable_lines(folder: Path, day: Day, kept: KeptDay) -> Readable {
+  claim if succeeds {
+    result.next_file.day == day and kept.may_grow_in(result.next_file.number)
+  }
+
+  var lines = List<u8>(), next_file = DayFile { day, number: kept.parts.size }, is_damaged = false
+  for at in 0..kept.parts.size {
+    sound = read_part(folder, day, kept, at) catch e {
+      if e is io.Error(error) and error.reason is not :denied | :is_folder | :not_file | :invalid {
+        fail error
+      }
+
+      is_damaged = true
+      continue
+    }
+
+    if at == kept.parts.size - 1 { next_file = sound.file }
+    lines.append(sound.lines)
+  }
+
+  Readable { lines, next_file, is_damaged }
 }
 
 // Leaves out the readings that the day already has, so that a logger can safely send again
@@ -72,27 +145,41 @@ fn new_lines(confirmed: [u8], arrivals: [Reading]) -> Set<List<u8>> {
   fresh
 }
 
-pub fn plan_addition(folder: Path, day: Day, extent: Extent, arrivals: [Reading]) -> Addition {
-  claim if succeeds { result.day == day and result.continues(extent) }
+pub data DayPlan { addition: Addition, added: Size, is_damaged: Bool }
 
-  // The lines are those of the arrivals that aren't among the day's confirmed ones.
+pub fn plan_addition(folder: Path, day: Day, kept: KeptDay, arrivals: [Reading]) -> DayPlan {
+  claim if succeeds {
+    result.addition.file.day == day and result.addition.continues(kept)
+  }
+
+  // The lines are those of the arrivals that aren't among the day's readable ones.
   claim before new_lines(confirmed, given) {
-    last confirmed_bytes(folder, day, extent) returned confirmed_now
-      and confirmed == confirmed_now
+    last readable_lines(folder, day, kept) returned readable
+      and confirmed == readable.lines
       and identical(given, arrivals)
   }
 
   claim if succeeds {
     last new_lines returned fresh
-      and result.lines == fresh.keys().flat_map(line => line + ['\n'])
-      and result.extent.readings == extent.readings + fresh.size
+      and result.addition.lines == fresh.keys().flat_map(line => line + ['\n'])
+      and result.added == fresh.size
   }
 
   claim if succeeds {
-    result.lines.is_empty() or result.extent.readings > extent.readings
+    before = kept.extent_in(result.addition.file.number) else Extent {}
+    result.addition.extent.readings == before.readings + result.added
   }
 
-  fresh = new_lines(confirmed_bytes(folder, day, extent), arrivals)
+  claim if succeeds { result.addition.lines.is_empty() or result.added > 0 }
+
+  readable = readable_lines(folder, day, kept)
+  fresh = new_lines(readable.lines, arrivals)
+  file = readable.next_file
+  addition = addition_to(file, kept.extent_in(file.number) else Extent {}, fresh)
+  DayPlan { addition, added: fresh.size, is_damaged: readable.is_damaged }
+}
+
+fn addition_to(file: DayFile, extent: Extent, fresh: Set<List<u8>>) -> Addition {
   var lines = List<u8>()
   for line in fresh {
     lines.extend(line)
@@ -105,16 +192,16 @@ pub fn plan_addition(folder: Path, day: Day, extent: Extent, arrivals: [Reading]
     checksum: crc.crc32(extent.checksum, lines),
   }
 
-  Addition { day, start: extent.bytes, lines, extent: grown }
+  Addition { file, start: extent.bytes, lines, extent: grown }
 }
 
 // Opens a day's file to add to it, and cuts off whatever comes after this many bytes.
-fn open_at(folder: LockedFolder, day: Day, size: Size) -> io.Appender {
+fn open_at(folder: LockedFolder, file: DayFile, size: Size) -> io.Appender {
   claim never uses files except [io.open_appender, io.Appender.cut_to]
-  claim before io.open_appender(opened) { opened == path(folder.path, day) }
+  claim before io.open_appender(opened) { opened == path(folder.path, file) }
   claim before io.Appender.cut_to(_, end) { end == size }
 
-  var log = io.open_appender(path(folder.path, day))
+  var log = io.open_appender(path(folder.path, file))
   log.cut_to(size)
   log
 }
@@ -124,21 +211,21 @@ pub fn append(folder: LockedFolder, addition: Addition) {
   claim never uses files except [open_at, io.Appender.add, io.Appender.sync]
   claim if succeeds {
     last io.Appender.sync(log) returned _
-      and log.file.name == path(folder.path, addition.day).display()
+      and log.file.name == path(folder.path, addition.file).display()
       and log.added == addition.lines
       and log.size == addition.start + addition.lines.size
   }
 
   claim before io.Appender.add(_, _) { io.Appender.sync never called }
 
-  var log = open_at(folder, addition.day, addition.start)
+  var log = open_at(folder, addition.file, addition.start)
   log.add(addition.lines)
   log.sync()
 }
 
 spec fn has_swept(name: Str, catalog: Catalog) -> Bool {
-  if day_of(name) is some(day) {
-    if catalog.kept.has(day) { trim(_, day) called } else { delete(_, day) called }
+  if file_named(name) is some(file) {
+    if catalog.extent_of(file) is not none { trim(_, file) called } else { delete(_, file) called }
   }
 }
 
@@ -146,7 +233,7 @@ spec fn has_swept(name: Str, catalog: Catalog) -> Bool {
 // `add` wrote. The catalog has to be durable, or a power cut could bring back one that has more.
 // Returns what went wrong, since one bad file mustn't keep the others on the disk.
 pub fn sweep(folder: LockedFolder, catalog: Catalog) -> List<io.Error> {
-  claim before delete(_, day) { not catalog.kept.has(day) }
+  claim before delete(_, file) { catalog.extent_of(file) is none }
   claim never uses io.remove except [delete]
 
   // Every day's file gets its turn, whatever goes wrong with the others.
@@ -161,30 +248,30 @@ pub fn sweep(folder: LockedFolder, catalog: Catalog) -> List<io.Error> {
   names = io.list_names(folder.path) catch error { return [error] }
   var errors = List<io.Error>()
   for name in names {
-    day = day_of(name) else continue
-    if catalog.kept.get(day) is some(extent) {
-      trim(folder, day, extent) catch error { errors.push(error) }
+    file = file_named(name) else continue
+    if catalog.extent_of(file) is some(extent) {
+      trim(folder, file, extent) catch error { errors.push(error) }
     } else {
-      delete(folder, day) catch error { errors.push(error) }
+      delete(folder, file) catch error { errors.push(error) }
     }
   }
 
   errors
 }
 
-fn delete(folder: LockedFolder, day: Day) {
+fn delete(folder: LockedFolder, file: DayFile) {
   claim never uses files except [io.remove]
-  claim before io.remove(removed, _) { removed == path(folder.path, day) }
+  claim before io.remove(removed, _) { removed == path(folder.path, file) }
 
-  io.remove(path(folder.path, day))
+  io.remove(path(folder.path, file))
 }
 
-fn trim(folder: LockedFolder, day: Day, extent: Extent) {
-  stat = io.stat(path(folder.path, day)) else return
+fn trim(folder: LockedFolder, file: DayFile, extent: Extent) {
+  stat = io.stat(path(folder.path, file)) else return
   if stat.size <= extent.bytes { return }
 
   // If the file is longer because someone has edited it, its end may have confirmed readings.
-  _ = confirmed_bytes(folder.path, day, extent) catch DamagedDay(_) { return }
-  var log = open_at(folder, day, extent.bytes)
+  _ = confirmed_bytes(folder.path, file, extent) catch DamagedDay(_) { return }
+  var log = open_at(folder, file, extent.bytes)
   log.sync()
 }

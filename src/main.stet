@@ -3,7 +3,7 @@ import cli
 import file_trees
 import io
 import settings
-import ./catalog { AlreadyExpired, Catalog, Extent, Hold, Limits, NoSuchHold }
+import ./catalog { AlreadyExpired, Catalog, Hold, KeptDay, Limits, NoSuchHold }
 import ./catalog_file { CatalogProblem }
 import ./day_file { DamagedDay }
 import ./days { Day, Period }
@@ -68,7 +68,7 @@ claim before catalog_file.save(_, now) {
   every catalog_file.load(_) returned was {
     every day in now.expired {
       was.expired.has(day)
-        or (is_asked(:expire) and was.kept.get(day) is some(extent) and extent.readings > 0)
+        or (is_asked(:expire) and was.kept.get(day) is some(kept) and kept.has_readings())
     }
   }
 }
@@ -97,35 +97,37 @@ claim before catalog_file.save(_, now) {
 
 // A day's file is cut only where its confirmed part ends, by the store's latest catalog. It's never
 // cut after this run has added to it.
-claim before day_file.open_at(folder, day, size) {
-  (every day_file.append(_, earlier) returned _ { earlier.day != day })
+claim before day_file.open_at(folder, file, size) {
+  (every day_file.append(_, earlier) returned _ { earlier.file.day != file.day })
     and if catalog_file.save called {
-      last catalog_file.save(_, saved) returned _ and size == rules.confirmed_size(saved, day)
+      last catalog_file.save(_, saved) returned _ and size == rules.confirmed_size(saved, file)
     } else {
       last catalog_file.load(source) returned loaded
         and source == folder.path
-        and size == rules.confirmed_size(loaded, day)
+        and size == rules.confirmed_size(loaded, file)
     }
 }
 
 // A catalog confirms more of a day only once just those lines are on the disk.
 claim before catalog_file.save(_, now) {
-  every day, extent in now.kept {
+  every day, kept in now.kept {
     last catalog_file.load(_) returned was
-      and (was.kept.get(day) == extent or has_appended(was, day, extent))
+      and (was.kept.get(day) == kept or has_appended(was, day, kept))
   }
 }
 
 // And it confirms all the lines that have been written.
 claim before catalog_file.save(_, now) {
-  every day_file.append(_, addition) returned _ { now.kept.get(addition.day) == addition.extent }
+  every day_file.append(_, addition) returned _ {
+    rules.confirmed_part(now, addition.file) == addition.extent
+  }
 }
 
 claim never uses day_file.append except [store.add]
 
-// Only expiry deletes a day's file, and only after saving a catalog that doesn't keep that day.
-claim before day_file.delete(_, day) {
-  last catalog_file.save(_, saved) returned _ and not saved.kept.has(day)
+// Only expiry deletes a day's file, and only after saving a catalog that confirms none of it.
+claim before day_file.delete(_, file) {
+  last catalog_file.save(_, saved) returned _ and rules.confirmed_part(saved, file) is none
 }
 
 claim never uses day_file.sweep except [store.expire]
@@ -135,11 +137,12 @@ spec fn is_asked(command: Command) -> Bool {
   last cli.read<Options> returned options and options.command == command
 }
 
-spec fn has_appended(was: Catalog, day: Day, extent: Extent) -> Bool {
+spec fn has_appended(was: Catalog, day: Day, now: KeptDay) -> Bool {
+  kept = was.kept.get(day) else KeptDay {}
   any day_file.append(_, addition) returned _ {
-    addition.day == day
-      and addition.extent == extent
-      and addition.continues(was.kept.get(day) else Extent {})
+    addition.file.day == day
+      and addition.continues(kept)
+      and now == kept.with_extent(addition.file.number, addition.extent)
   }
 }
 
@@ -307,6 +310,7 @@ fn add(folder: Path, words: ReadingWords) -> Outcome {
     warn("refused {counted(refusal.readings, "reading")} for {day}, which {refusal.reason.message}")
   }
 
+  for day in receipt.damaged { warn("{DamagedDay { day }}") }
   Console.print("added {counted(receipt.added, "reading")}")
   if receipt.repeated > 0 {
     Console.print("already had {counted(receipt.repeated, "reading")}")
@@ -325,24 +329,15 @@ fn print_readings(folder: Path, period: Period?, filter: ReadFilter) -> Outcome 
   catalog = catalog_file.load(folder)
   var has_damage = false, has_expired = false
   for day in days_to_read(catalog, period) {
-    found = store.read_day(folder, catalog, day) catch e {
-      match e {
-        DamagedDay(damage) => warn("{damage}")
-        CatalogProblem(problem) => fail problem
-        io.Error(error) => warn(error.unquoted())
-      }
-
-      has_damage = true
-      continue
-    }
-
-    loaded = found else {
+    contents = store.read_day(folder, catalog, day) else {
       warn("{day} has expired")
       has_expired = true
       continue
     }
 
-    for reading in loaded {
+    if contents.is_damaged() { has_damage = true }
+    for problem in contents.problems { warn(problem) }
+    for reading in contents.readings {
       if filter.flue is none or filter.flue == reading.flue { Console.print(reading.line()) }
     }
   }
@@ -420,9 +415,9 @@ fn status(folder: Path) -> Outcome {
   Console.print("expired {counted(catalog.expired.size, "day")}")
   for hold in catalog.holds { Console.print("hold {hold.name}: {hold.period}") }
   for day in catalog.kept.keys().sorted() {
-    extent = catalog.kept[day]
+    kept = catalog.kept[day]
     note = held_note(catalog, day)
-    Console.print("day {day}: {counted(extent.readings, "reading")}, {extent.bytes} bytes{note}")
+    Console.print("day {day}: {counted(kept.readings(), "reading")}, {kept.bytes()} bytes{note}")
   }
 
   :done
@@ -499,7 +494,6 @@ fn main() -> u8 {
   outcome = run(options.store.path(), options.command) catch e {
     match e {
       BackwardPeriod(_) => complain(:bad_input, "the last day is before the first")
-      DamagedDay(damage) => complain(:failed, "{damage}")
       CatalogProblem(problem) => complain(:failed, problem.message)
       io.Error(error) => complain(:failed, error.unquoted())
     }

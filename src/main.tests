@@ -197,7 +197,7 @@ test "a damaged day is reported and left alone, and the others are still read" w
 
     message = "the file for 2027-01-01 is damaged"
     expect flues("read") == complaint(3, message, stdout: jan_2)
-    expect flues("add", late_jan_1) == complaint(3, message)
+    expect flues("add", late_jan_1) == complaint(0, message, stdout: "added 1 reading\n")
     expect read_file("s/2027-01-01.day") == remains
   })
 }
@@ -1056,5 +1056,90 @@ test "a command beside check causes no false alarm" with scenarios {
     other = each(Concurrent.all).arguments
     (first, second) = each(("s check", other), (other, "s check"))
     check_concurrent(first, second, reads: ["s status"])
+  })
+}
+
+const last_jan_1 = "2027-01-01T10:00:00.000Z north 191\n"
+
+// Adds readings for January 1, which is damaged, and returns what's printed.
+fn add_through_damage(lines: Str) -> Text {
+  ran = flues("add", lines)
+  expect (ran.exit_code, ran.stderr) == (0, "flues: {jan_1_is_damaged}\n")
+  ran.stdout
+}
+
+fn files_of(date: Str) -> List<Text> {
+  all_files().keys().filter(path => path.starts_with("s/{date}")).sorted()
+}
+
+test "a damaged day takes readings, even one that matches an unreadable one" with scenarios {
+  with_store(roomy, () => {
+    _ = output_of("add", "{jan_1}{late_jan_1}")
+    do_harm(each(Harm.all[1..]), "s/2027-01-01.day")
+    expect add_through_damage("{last_jan_1}") == "added 1 reading\n"
+    expect add_through_damage("{jan_1}{last_jan_1}") == "added 1 reading\nalready had 1 reading\n"
+    expect output_of("add", jan_2) == "added 1 reading\n"
+
+    ran = flues("read 2027-01-01")
+    expect (ran.exit_code, ran.stdout) == (3, "{jan_1}{last_jan_1}")
+    expect ran.stderr.contains("2027-01-01")
+    expect output_of("status").contains("day 2027-01-01: 4 readings, 140 bytes\n")
+    expect flues("check").stdout.starts_with("damaged 2027-01-01: 2 readings unreadable\n")
+  })
+}
+
+test "damage can strike a day again, and all its files stay as they are until it expires"
+    with scenarios {
+  with_store(roomy, () => {
+    _ = output_of("add", jan_1)
+    write_file("s/2027-01-01.day", "#{jan_1}")
+    _ = add_through_damage(late_jan_1)
+    write_file("s/2027-01-01.part1.day", "#{late_jan_1}")
+    expect add_through_damage("{late_jan_1}{last_jan_1}") == "added 2 readings\n"
+
+    expect output_of("expire") == "size 140 bytes\n"
+    expect flues("read") == complaint(3, jan_1_is_damaged, stdout: "{late_jan_1}{last_jan_1}")
+    expect flues("check").stdout.starts_with("damaged 2027-01-01: 2 readings unreadable\n")
+    expect read_file("s/2027-01-01.day") == "#{jan_1}"
+    expect read_file("s/2027-01-01.part1.day") == "#{late_jan_1}"
+
+    _ = output_of("limits --quota 139")
+    expect output_of("expire") == "expired 2027-01-01\nsize 0 bytes\n"
+    expect files_of("2027-01-01").is_empty()
+  })
+}
+
+test "once the good file is copied back by hand, each reading is shown once" with scenarios {
+  with_store(roomy, () => {
+    _ = output_of("add", "{jan_1}{late_jan_1}")
+    remove_file("s/2027-01-01.day")
+    _ = add_through_damage("{last_jan_1}{jan_1}")
+    write_file("s/2027-01-01.day", "{jan_1}{late_jan_1}")
+
+    expect output_of("read") == "{jan_1}{late_jan_1}{last_jan_1}"
+    expect output_of("check") == "checked 1 day, 0 damaged\n"
+    expect output_of("add", "{late_jan_1}{last_jan_1}")
+      == "added 0 readings\nalready had 2 readings\n"
+  })
+}
+
+test "whatever fails, a batch for a damaged day is added whole or not at all" with scenarios {
+  with_store(roomy, () => {
+    _ = output_of("add", jan_1)
+    do_harm(:edited, "s/2027-01-01.day")
+    check_all_or_nothing("s add", input: "{late_jan_1}{jan_2}", reads: [
+      "s status", "s read", "s check",
+    ])
+  })
+}
+
+test "a disk error fails the batch, and isn't taken for damage" with scenarios {
+  with_store(roomy, () => {
+    _ = output_of("add", jan_1)
+    failing_call = each(0..60)
+    main_host().edit_disk((edit disk) => disk.failing_calls = [failing_call])
+    ran = flues("add", late_jan_1)
+    expect not ran.stderr.contains("damaged")
+    expect files_of("2027-01-01") == ["s/2027-01-01.day"]
   })
 }

@@ -1,16 +1,20 @@
 // NOTES.md's rules, as what may differ between one saved catalog and the next. main.stet claims
 // them of every save. They call none of the code that they judge.
-import ./catalog { Catalog, may_go, total_bytes }
+import ./catalog { Catalog, DayFile, Extent, bytes_of, may_go, total_bytes }
 import ./days { Day }
 
-pub spec fn confirmed_size(catalog: Catalog, day: Day) -> Int {
-  if catalog.kept.get(day) is some(extent) { extent.bytes } else { 0 }
+pub spec fn confirmed_part(catalog: Catalog, file: DayFile) -> Extent? {
+  if catalog.kept.get(file.day) is some(kept) { kept.parts.get(file.number) } else { none }
 }
 
-// Rule 1. A day's confirmed part never shrinks, until the day expires.
+pub spec fn confirmed_size(catalog: Catalog, file: DayFile) -> Int {
+  if confirmed_part(catalog, file) is some(extent) { extent.bytes } else { 0 }
+}
+
+// Rule 1. None of a day's confirmed parts shrinks, until the day expires.
 pub spec fn keeps_readings(was: Catalog, now: Catalog) -> Bool {
-  every day, extent in was.kept {
-    now.expired.has(day) or (now.kept.get(day) is some(later) and later.bytes >= extent.bytes)
+  every day, kept in was.kept {
+    now.expired.has(day) or (now.kept.get(day) is some(later) and later.extends(kept))
   }
 }
 
@@ -47,11 +51,11 @@ pub spec fn is_due_expiry(was: Catalog, now: Catalog, today: Day) -> Bool {
       }
     })
     // The latest day that went was too old, or there's no room for it.
-    and every day, extent in was.kept {
+    and every day, kept in was.kept {
       now.kept.has(day)
         or (any later, _ in was.kept { later > day and not now.kept.has(later) })
         or Int(day) < oldest_allowed
-        or extent.bytes > room
+        or bytes_of(kept) > room
     }
 }
 

@@ -5,9 +5,9 @@
 // about to confirm what that one did.
 import file_trees
 import io
-import ./catalog { Catalog, Extent, Hold, Limits, WhyClosed }
+import ./catalog { Catalog, Hold, KeptDay, Limits, WhyClosed }
 import ./catalog_file
-import ./day_file { Addition }
+import ./day_file { Addition, Contents }
 import ./days { Day, Period }
 import ./locking
 import ./readings { Name, Reading }
@@ -57,7 +57,12 @@ pub fn release(folder: Path, name: Name) {
 
 pub data Refusal { readings: Size, reason: WhyClosed }
 
-pub data Receipt { added: Size = 0, repeated: Size = 0, refused: Map<Day, Refusal> = Map() }
+pub data Receipt {
+  added: Size = 0,
+  repeated: Size = 0,
+  refused: Map<Day, Refusal> = Map(),
+  damaged: List<Day> = [],
+}
 
 spec fn Receipt.refuses_just_closed_days(
   self,
@@ -76,10 +81,11 @@ data Plan { receipt: Receipt = Receipt {}, additions: Map<Day, Addition> = Map()
 // Whether `now` is `was` with these additions, and no other change.
 spec fn differs_by(was: Catalog, now: Catalog, additions: Map<Day, Addition>) -> Bool {
   (every day, addition in additions {
-    addition.day == day
+    kept = was.kept.get(day) else KeptDay {}
+    addition.file.day == day
       and not was.expired.has(day)
-      and addition.continues(was.kept.get(day) else Extent {})
-      and now.kept.get(day) == addition.extent
+      and addition.continues(kept)
+      and now.kept.get(day) == kept.with_extent(addition.file.number, addition.extent)
   })
     and (every day: Day { additions.has(day) or now.kept.get(day) == was.kept.get(day) })
     and now.limits == was.limits
@@ -88,9 +94,13 @@ spec fn differs_by(was: Catalog, now: Catalog, additions: Map<Day, Addition>) ->
 }
 
 spec fn is_planned(day: Day, plan: Plan) -> Bool {
-  plan.receipt.refused.has(day) or any day_file.plan_addition(_, planned, _, _) returned addition {
-    planned == day and (addition.lines.is_empty() or plan.additions.get(day) == addition)
+  plan.receipt.refused.has(day) or any day_file.plan_addition(_, planned, _, _) returned made {
+    planned == day and (made.addition.lines.is_empty() or plan.additions.get(day) == made.addition)
   }
+}
+
+spec fn was_planned(addition: Addition) -> Bool {
+  any day_file.plan_addition returned made { made.addition == addition }
 }
 
 // Works out what to write for each day, and records that in the catalog. It changes no file.
@@ -114,7 +124,7 @@ fn plan_batch(folder: Path, edit catalog: Catalog, batch: [Reading], today: Day)
   }
 
   claim if succeeds {
-    every _, addition in result.additions { day_file.plan_addition returned addition }
+    every _, addition in result.additions { was_planned(addition) }
   }
 
   var plan = Plan {}
@@ -129,13 +139,14 @@ fn plan_batch(folder: Path, edit catalog: Catalog, batch: [Reading], today: Day)
       continue
     }
 
-    extent = catalog.kept.get(day) else Extent {}
-    addition = day_file.plan_addition(folder, day, extent, arrivals)
-    added = addition.extent.readings - extent.readings
+    kept = catalog.kept.get(day) else KeptDay {}
+    day_file.DayPlan { addition, added, is_damaged } =
+      take day_file.plan_addition(folder, day, kept, arrivals)
+    if is_damaged { plan.receipt.damaged.push(day) }
     plan.receipt.added += added
     plan.receipt.repeated += arrivals.size - added
     if added > 0 {
-      catalog.record(day, addition.extent)
+      catalog.record(day, kept.with_extent(addition.file.number, addition.extent))
       plan.additions[day] = addition
     }
   }
@@ -150,7 +161,7 @@ pub fn add(folder: Path, batch: [Reading]) -> Receipt {
   claim before day_file.append(_, addition) {
     last catalog_file.load(_) returned loaded
       and last Clock.now() returned moment
-      and loaded.why_closed(addition.day, Day.containing(moment)) is none
+      and loaded.why_closed(addition.file.day, Day.containing(moment)) is none
   }
 
   // Such a day's readings are refused, and no others are.
@@ -162,7 +173,7 @@ pub fn add(folder: Path, batch: [Reading]) -> Receipt {
 
   // All that's planned for the batch is written, and nothing else.
   claim before plan_batch(_, _, planned, _) { identical(planned, batch) }
-  claim before day_file.append(_, addition) { day_file.plan_addition returned addition }
+  claim before day_file.append(_, addition) { was_planned(addition) }
   claim if succeeds {
     last plan_batch returned plan
       and every _, addition in plan.additions { day_file.append(_, addition) returned _ }
@@ -183,7 +194,7 @@ pub fn add(folder: Path, batch: [Reading]) -> Receipt {
   // This comes first, so that readings never take the room that expiry needs.
   catalog_file.keep_reserve(locked, catalog)
   for _, addition in additions {
-    invariant every day_file.append(_, done) returned _ { not _rest.has(done.day) }
+    invariant every day_file.append(_, done) returned _ { not _rest.has(done.file.day) }
     invariant every day, planned in additions {
       _rest.has(day) or day_file.append(_, planned) returned _
     }
@@ -195,15 +206,22 @@ pub fn add(folder: Path, batch: [Reading]) -> Receipt {
   receipt
 }
 
-// Returns the readings that a day had when this catalog was loaded, or none if it has expired.
-pub fn read_day(folder: Path, catalog: Catalog, day: Day) -> List<Reading>? {
-  if catalog.expired.has(day) { return none }
-  extent = catalog.kept.get(day) else Extent {}
-  day_file.load(folder, day, extent) catch day_file.DamagedDay(damage) {
-    // Readers take no lock, so the file may be missing because its day has just expired.
-    if catalog_file.load(folder).expired.has(day) { return none }
-    fail damage
+// Returns what a day had when this catalog was loaded, or none if it has expired. Each reading is
+// there once, in order of time and then of flue.
+pub fn read_day(folder: Path, catalog: Catalog, day: Day) -> Contents? {
+  kept = try catalog.kept.get(day)
+  var contents = day_file.load(folder, day, kept)
+
+  // Readers take no lock, so a file may be missing because its day has just expired.
+  if contents.is_damaged() and catalog_file.load(folder).expired.has(day) { return none }
+
+  if kept.parts.size > 1 {
+    var seen = Set<Text>()
+    contents.readings.retain(reading => seen.add(reading.line()))
   }
+
+  contents.readings.sort_by(reading => (reading.time, reading.flue[..], reading.celsius))
+  contents
 }
 
 pub data Damage { day: Day, unreadable: Int }
@@ -212,9 +230,9 @@ pub data Damage { day: Day, unreadable: Int }
 fn find_damage(folder: Path, catalog: Catalog, days: [Day]) -> List<Damage> {
   var damaged = List<Damage>()
   for day in days {
-    extent = catalog.kept[day]
-    _ = day_file.load(folder, day, extent) catch _ {
-      damaged.push(Damage { day, unreadable: extent.readings })
+    contents = day_file.load(folder, day, catalog.kept[day])
+    if contents.is_damaged() {
+      damaged.push(Damage { day, unreadable: contents.unreadable })
     }
   }
 
