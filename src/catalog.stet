@@ -16,7 +16,11 @@ pub data DayFile { day: Day, number: Size }
 
 // A day's readings are in parts, oldest first, each in a file of its own. Only the last part grows,
 // and a new one begins only if that one is damaged.
-pub data KeptDay { parts: List<Extent> = [] }
+//
+// The files are numbered upward from `first_number`. A restore joins the parts in a file that has
+// the next number, so it harms none of them, and takes effect when a catalog makes that the first.
+// The file is then renamed to number 0, so the first part may be under either number.
+pub data KeptDay { parts: List<Extent> = [], first_number: Size = 0 }
 
 pub KeptDay is Bytes {
   version = 2
@@ -35,18 +39,31 @@ pub fn KeptDay.has_readings(self) -> Bool {
 
 // Whether each of the earlier parts is still in the same file, and is no shorter.
 pub spec fn KeptDay.extends(self, earlier: KeptDay) -> Bool {
-  every at, extent in earlier.parts { @parts.get(at) is some(now) and now.bytes >= extent.bytes }
+  @first_number == earlier.first_number and every at, extent in earlier.parts {
+    @parts.get(at) is some(now) and now.bytes >= extent.bytes
+  }
+}
+
+pub fn KeptDay.next_number(self) -> Size { @first_number + @parts.size }
+
+// Returns the position of the part that this file has, had or would have.
+fn KeptDay.part_in(self, number: Size) -> Int {
+  if number == 0 { 0 } else { number - @first_number }
 }
 
 // Whether this file has the last part, or would begin the next.
 pub spec fn KeptDay.may_grow_in(self, number: Size) -> Bool {
-  @parts.size - 1 <= number <= @parts.size
+  max(@parts.size - 1, 0) <= @part_in(number) <= @parts.size
 }
 
-pub fn KeptDay.extent_in(self, number: Size) -> Extent? { @parts.get(number) }
+pub fn KeptDay.extent_in(self, number: Size) -> Extent? { @parts.get(@part_in(number)) }
 
 pub fn KeptDay.with_extent(self, number: Size, extent: Extent) -> KeptDay {
-  KeptDay { parts: @parts.first_items(number) + [extent] }
+  KeptDay { parts: @parts[..@part_in(number)] + [extent], first_number: @first_number }
+}
+
+pub fn KeptDay.restored_as(self, extent: Extent) -> KeptDay {
+  KeptDay { parts: [extent], first_number: @next_number() }
 }
 
 // Holds have names, so that one inspector's release doesn't expose a day that another still needs.
@@ -87,8 +104,8 @@ pub type Catalog {
     every day in old @expired { @expired.has(day) }
   }
 
-  // A day's readings leave the catalog only when it expires.
-  claim every method {
+  // A day's readings leave the catalog only when it expires, or when its parts are joined.
+  claim every method except [record_restored] {
     every day, kept in old @kept {
       @expired.has(day) or (@kept.get(day) is some(now) and now.extends(kept))
     }
@@ -171,6 +188,19 @@ pub fn Catalog.record(edit self, day: Day, kept: KeptDay) {
   claim @kept.get(day) == kept
 
   @kept[day] = kept
+}
+
+pub fn Catalog.record_restored(edit self, day: Day, extent: Extent) {
+  proved require @kept.has(day) and extent.readings > 0
+  claim @kept.get(day) == (old @kept)[day].restored_as(extent)
+  claim every other: Day { other == day or @kept.get(other) == (old @kept).get(other) }
+
+  @kept[day] = @kept[day].restored_as(extent)
+}
+
+// Whether the day has expired or been restored since then, so that its files may have gone.
+pub fn Catalog.has_retired_files(self, earlier: Catalog, day: Day) -> Bool {
+  @kept.get(day)?.first_number != earlier.kept.get(day)?.first_number
 }
 
 pub fn Catalog.is_held(self, day: Day) -> Bool { @holds.any(hold => hold.period.has(day)) }

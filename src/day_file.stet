@@ -53,7 +53,7 @@ fn confirmed_bytes(folder: Path, file: DayFile, extent: Extent) -> List<u8> {
   }
 
   damage = DamagedDay { day: file.day }
-  opened = io.open(path(folder, file)) catch io.Error { reason: :missing, .. } { fail damage }
+  opened = open_if_present(folder, file) else fail damage
   confirmed = opened.read_exact(0, extent.bytes) else fail damage
   if crc.crc32(0, confirmed) != extent.checksum { fail damage }
   confirmed
@@ -62,9 +62,20 @@ fn confirmed_bytes(folder: Path, file: DayFile, extent: Extent) -> List<u8> {
 // The confirmed lines of one of a day's parts, and the file that has them.
 data SoundPart { file: DayFile, lines: List<u8> }
 
+// Returns the files that a part may be in. A reader that tries them in this order can't miss a
+// restored file as it's renamed.
+fn places_of(day: Day, kept: KeptDay, at: Size) -> List<DayFile> {
+  file = DayFile { day, number: kept.first_number + at }
+  if at == 0 and file.number > 0 { [file, DayFile { day, number: 0 }] } else { [file] }
+}
+
 fn read_part(folder: Path, day: Day, kept: KeptDay, at: Size) -> SoundPart {
-  file = DayFile { day, number: at }
-  SoundPart { file, lines: confirmed_bytes(folder, file, kept.parts[at]) }
+  for file in places_of(day, kept, at) {
+    lines = confirmed_bytes(folder, file, kept.parts[at]) catch DamagedDay(_) { continue }
+    return SoundPart { file, lines }
+  }
+
+  fail DamagedDay { day }
 }
 
 fn parse(day: Day, lines: [u8]) -> List<Reading> {
@@ -111,7 +122,9 @@ fn readable_lines(folder: Path, day: Day, kept: KeptDay) -> Readable {
     result.next_file.day == day and kept.may_grow_in(result.next_file.number)
   }
 
-  var lines = List<u8>(), next_file = DayFile { day, number: kept.parts.size }, is_damaged = false
+  var lines = List<u8>()
+  var next_file = DayFile { day, number: kept.next_number() }
+  var is_damaged = false
   for at in 0..kept.parts.size {
     sound = read_part(folder, day, kept, at) catch e {
       if e is io.Error(error) and error.reason is not :denied | :is_folder | :not_file | :invalid {
@@ -195,6 +208,74 @@ fn addition_to(file: DayFile, extent: Extent, fresh: Set<List<u8>>) -> Addition 
   Addition { file, start: extent.bytes, lines, extent: grown }
 }
 
+fn open_if_present(folder: Path, file: DayFile) -> io.File? {
+  io.open(path(folder, file)) catch io.Error { reason: :missing, .. } { return none }
+}
+
+// Returns `start` and what comes after it in the store's file, if that's just what was confirmed.
+fn completed(start: [u8], folder: Path, file: DayFile, extent: Extent) -> List<u8>? {
+  var lines = copy start
+  if start.size < extent.bytes {
+    remains = try open_if_present(folder, file)
+    lines.append(try remains.read_exact(start.size, extent.bytes - start.size))
+  }
+
+  if crc.crc32(0, lines) != extent.checksum { return none }
+  _ = parse(file.day, lines) catch _ { return none }
+  lines
+}
+
+fn part_from_backup(folder: Path, backup: Path, places: [DayFile], extent: Extent) -> List<u8>? {
+  for copied in places {
+    opened = open_if_present(backup, copied) else continue
+    start = opened.read_exact(0, min(opened.size(), extent.bytes)) else continue
+
+    // An older copy may end in half a line, which a crash left and the store has written over.
+    var ends: List<Int> = [start.size]
+    if start.size < extent.bytes and start.find_last('\n') is some(at) { ends.push_unique(at + 1) }
+    for end in ends {
+      for file in places {
+        if completed(start[..end], folder, file, extent) is some(lines) { return lines }
+      }
+    }
+  }
+
+  none
+}
+
+// Returns none if `load` would find the part damaged.
+fn part_from_store(folder: Path, day: Day, kept: KeptDay, at: Size) -> List<u8>? {
+  sound = read_part(folder, day, kept, at) catch _ { return none }
+  _ = parse(day, sound.lines) catch _ { return none }
+  sound.lines
+}
+
+fn distinct_lines(parts: [List<u8>]) -> Set<List<u8>> {
+  var lines = Set<List<u8>>()
+  for confirmed in parts {
+    for line in confirmed.split('\n') {
+      if not line.is_empty() { lines.put(line) }
+    }
+  }
+
+  lines
+}
+
+// Plans a new file that has each of the day's confirmed lines once. Returns none if one of its
+// parts is damaged and has no good copy.
+pub fn plan_restoration(folder: Path, backup: Path, day: Day, kept: KeptDay) -> Addition? {
+  var parts = List<List<u8>>()
+  for at, extent in kept.parts {
+    found = part_from_store(folder, day, kept, at)
+      else part_from_backup(folder, backup, places_of(day, kept, at), extent)
+    parts.push(try found)
+  }
+
+  lines = distinct_lines(parts)
+  if lines.is_empty() { return none }
+  addition_to(DayFile { day, number: kept.next_number() }, Extent {}, lines)
+}
+
 // Opens a day's file to add to it, and cuts off whatever comes after this many bytes.
 fn open_at(folder: LockedFolder, file: DayFile, size: Size) -> io.Appender {
   claim never uses files except [io.open_appender, io.Appender.cut_to]
@@ -223,32 +304,49 @@ pub fn append(folder: LockedFolder, addition: Addition) {
   log.sync()
 }
 
-spec fn has_swept(name: Str, catalog: Catalog) -> Bool {
-  if file_named(name) is some(file) {
+pub type Scope = all_days | just(Set<Day>)
+
+pub fn Scope.has(self, day: Day) -> Bool {
+  match self {
+    :all_days => true
+    :just(chosen) => chosen.has(day)
+  }
+}
+
+spec fn has_swept(name: Str, catalog: Catalog, scope: Scope) -> Bool {
+  if file_named(name) is some(file) and scope.has(file.day) {
     if catalog.extent_of(file) is not none { trim(_, file) called } else { delete(_, file) called }
   }
 }
 
-// Deletes all that the catalog doesn't have: the files of expired days, and what an unfinished
-// `add` wrote. The catalog has to be durable, or a power cut could bring back one that has more.
+// Deletes all that the catalog doesn't have: the files of expired days, those that a restore has
+// replaced, and what an unfinished command wrote. The catalog has to be durable, or a power cut
+// could bring back one that has more.
 // Returns what went wrong, since one bad file mustn't keep the others on the disk.
-pub fn sweep(folder: LockedFolder, catalog: Catalog) -> List<io.Error> {
+pub fn sweep(folder: LockedFolder, catalog: Catalog, scope: Scope) -> List<io.Error> {
   claim before delete(_, file) { catalog.extent_of(file) is none }
-  claim never uses io.remove except [delete]
+  claim never uses io.remove except [delete, move_into_place]
 
   // Every day's file gets its turn, whatever goes wrong with the others.
   claim io.list_names failed
     or (last io.list_names(listed) returned names
       and listed == folder.path
-      and every name in names { has_swept(name, catalog) })
+      and every name in names { has_swept(name, catalog, scope) })
 
   // And no file that stays goes unreported.
   claim not result.is_empty() or (io.list_names never failed and delete never failed)
 
-  names = io.list_names(folder.path) catch error { return [error] }
   var errors = List<io.Error>()
+  for day, kept in catalog.kept {
+    if kept.first_number == 0 or not scope.has(day) { continue }
+    restored = DayFile { day, number: kept.first_number }
+    move_into_place(folder, restored, kept.parts[0]) catch error { errors.push(error) }
+  }
+
+  names = io.list_names(folder.path) catch error { return errors + [error] }
   for name in names {
     file = file_named(name) else continue
+    if not scope.has(file.day) { continue }
     if catalog.extent_of(file) is some(extent) {
       trim(folder, file, extent) catch error { errors.push(error) }
     } else {
@@ -257,6 +355,29 @@ pub fn sweep(folder: LockedFolder, catalog: Catalog) -> List<io.Error> {
   }
 
   errors
+}
+
+// Gives a restored file its day's plain name, unless it has that already or has been damaged since.
+fn move_into_place(folder: LockedFolder, restored: DayFile, extent: Extent) {
+  spec plain = DayFile { day: restored.day, number: 0 }
+
+  // What has that name gives way only to a file that has just been verified.
+  claim never uses files except [files.read, io.rename, io.remove]
+  claim before io.rename(source, target, _) {
+    confirmed_bytes(folder.path, restored, extent) returned _
+      and source == path(folder.path, restored)
+      and target == path(folder.path, plain)
+  }
+
+  claim before io.remove(removed, _) { io.rename failed and removed == path(folder.path, plain) }
+
+  _ = confirmed_bytes(folder.path, restored, extent) catch DamagedDay(_) { return }
+  from = path(folder.path, restored)
+  to = path(folder.path, DayFile { day: restored.day, number: 0 })
+  io.rename(from, to) catch io.Error { reason: :is_folder, .. } {
+    io.remove(to)  // This takes only an empty folder.
+    io.rename(from, to)
+  }
 }
 
 fn delete(folder: LockedFolder, file: DayFile) {

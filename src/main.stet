@@ -24,6 +24,7 @@ claim never uses files except [
   day_file.append,
   day_file.open_at,
   day_file.delete,
+  day_file.move_into_place,
   io.Appender.sync,
 ]
 
@@ -123,14 +124,14 @@ claim before catalog_file.save(_, now) {
   }
 }
 
-claim never uses day_file.append except [store.add]
+claim never uses day_file.append except [store.add, store.restore]
 
-// Only expiry deletes a day's file, and only after saving a catalog that confirms none of it.
+// Only expiry and restore delete a day's file, after saving a catalog that confirms none of it.
 claim before day_file.delete(_, file) {
   last catalog_file.save(_, saved) returned _ and rules.confirmed_part(saved, file) is none
 }
 
-claim never uses day_file.sweep except [store.expire]
+claim never uses day_file.sweep except [store.expire, store.restore]
 claim never uses day_file.delete except [day_file.sweep]
 
 spec fn is_asked(command: Command) -> Bool {
@@ -172,6 +173,7 @@ type Command =
   | expire  // delete the oldest days, as the limits require
   | status  // show what the store has
   | check(first: Day?, last: Day?)  // look for damage in a day, a period or all days
+  | restore(folder: cli.File)  // mend the damaged days from a backup of the store's folder
 
 data FirstLimits {
   max_age: Size,     // how many days to keep before today
@@ -438,6 +440,34 @@ fn check(folder: Path, period: Period?) -> Outcome {
   if found.damaged.is_empty() { :done } else { :failed }
 }
 
+fn restore(folder: Path, backup: Path) -> Outcome {
+  if io.stat(backup)?.kind != :folder {
+    return complain(:bad_input, "{backup.display()} isn't a folder")
+  }
+
+  restoration = store.restore(folder, backup)
+
+  // The warnings come first, since printing to a closed pipe ends the program.
+  for day, repair in restoration.repairs {
+    if repair is :read_failed(error) | :write_failed(error) {
+      warn("couldn't restore {day}: {error.unquoted()}")
+    }
+  }
+
+  for error in restoration.sweep_errors { warn_of_leftover(error) }
+  if restoration.repairs.is_empty() { Console.print("nothing to restore") }
+  for day, repair in restoration.repairs {
+    match repair {
+      :restored => Console.print("restored {day}")
+      :no_good_copy | :read_failed(_) => Console.print("no good copy of {day}")
+      :write_failed(_) => {}
+    }
+  }
+
+  is_sound = restoration.repairs.all((_, repair) => repair is :restored)
+  if is_sound and restoration.sweep_errors.is_empty() { :done } else { :failed }
+}
+
 data BackwardPeriod {}
 
 // With no last day, the period is the first day alone.
@@ -458,6 +488,7 @@ fn run(folder: Path, command: Command) -> Outcome {
     :release(name) => release(folder, name)
     :expire => expire(folder)
     :status => status(folder)
+    :restore(backup) => restore(folder, backup.path())
     :check(first, last) => check(folder, first.map(day => period_of(day, last)))
   }
 }
@@ -466,7 +497,7 @@ fn run(folder: Path, command: Command) -> Outcome {
 spec fn is_confirmed(command: Command) -> Bool {
   match command {
     :read(_, _, _) | :status | :check(_, _) => true
-    :init(_) | :limits(_) | :expire => catalog_file.save returned _
+    :init(_) | :limits(_) | :expire | :restore(_) => catalog_file.save returned _
     :add(_) => last store.add returned receipt and receipt.refused.is_empty()
     :hold(name, first, last) => last catalog_file.save(_, saved) returned _
       and saved.holds.has(Hold { name, period: Period { first, last: last else first } })

@@ -57,7 +57,7 @@ test "init leaves alone a folder that has anything in it" with scenarios {
 
 test "a missing or damaged catalog is never taken for an empty one" with scenarios {
   with_store(roomy, () => {
-    command = each("status", "check", "limits --max-age 1")
+    command = each("status", "check", "restore s", "limits --max-age 1")
     expect run_command("elsewhere {command}")
       == complaint(3, "there's no store in that folder: it has no catalog")
 
@@ -715,6 +715,7 @@ const every_command_but_init: List<Text> = [
   "status",
   "read",
   "check",
+  "restore s",
   "add 2027-01-06T08:00:00Z north 186",
   "hold ann 2027-01-06",
   "release ann",
@@ -770,7 +771,7 @@ test "a catalog is out of date even if the changes since have canceled out" with
 }
 
 // Replaces the whole store, as a restore to an empty folder does.
-fn restore(backup: Map<Text, List<u8>>) {
+fn replace_store(backup: Map<Text, List<u8>>) {
   for path, _ in all_files() { remove_file(path) }
   for path, contents in backup { write_file(path, contents) }
 }
@@ -785,7 +786,7 @@ test "a whole backup works, and then no catalog from the history that it replace
     for number in 0..each(1..=3) { _ = output_of("hold ann{number} 2027-01-01") }
     abandoned = current_catalog()
 
-    restore(backup)
+    replace_store(backup)
     _ = output_of("add", jan_2)
     check_out_of_date(abandoned)
     expect output_of("read") == "{jan_1}{jan_2}"
@@ -1141,5 +1142,142 @@ test "a disk error fails the batch, and isn't taken for damage" with scenarios {
     ran = flues("add", late_jan_1)
     expect not ran.stderr.contains("damaged")
     expect files_of("2027-01-01") == ["s/2027-01-01.day"]
+  })
+}
+
+// Copies the store's day files to the folder b, in place of what that had.
+fn back_up() {
+  for path, _ in all_files() {
+    if path.starts_with("b/") { remove_file(path) }
+  }
+
+  write_file("b/label", "backup")
+  for path, contents in all_files() {
+    if path.ends_with(".day") { write_file(path.replace("s/", "b/"), contents) }
+  }
+}
+
+const jan_1_restored = "restored 2027-01-01\n"
+const all_of_jan_1 = "{jan_1}{late_jan_1}{last_jan_1}"
+
+// January 1 is backed up and damaged, and then takes a new reading and an old one.
+fn log_through_damage() {
+  _ = output_of("add", "{jan_1}{late_jan_1}")
+  back_up()
+  do_harm(:edited, "s/2027-01-01.day")
+  _ = add_through_damage("{last_jan_1}{jan_1}")
+}
+
+fn check_jan_1_is_whole() {
+  expect output_of("read 2027-01-01") == all_of_jan_1
+  expect output_of("status").contains("day 2027-01-01: 3 readings, 105 bytes")
+  expect files_of("2027-01-01") == ["s/2027-01-01.day"]
+  expect read_file("s/2027-01-01.day") == all_of_jan_1
+}
+
+test "a restored day is as if it had never been damaged, however often it is" with scenarios {
+  with_store(roomy, () => {
+    log_through_damage()
+    expect output_of("restore b") == jan_1_restored
+    power_loss()
+    check_jan_1_is_whole()
+    expect output_of("restore b") == "nothing to restore\n"
+
+    back_up()
+    do_harm(each(Harm.edited, Harm.cut_short, Harm.missing), "s/2027-01-01.day")
+    if each(true, false) { _ = add_through_damage(late_jan_1) }
+    expect output_of("restore b") == jan_1_restored
+    check_jan_1_is_whole()
+  })
+}
+
+test "a copy serves just if it and the rest of the store's file give what was confirmed"
+    with scenarios {
+  with_store(roomy, () => {
+    _ = output_of("add", all_of_jan_1)
+    write_file("s/2027-01-01.day", all_of_jan_1.replace("south", "mouth"))
+    (copied, serves): (Text, Bool) = each(
+      ("{all_of_jan_1}2027-01-01T11:00:00.000Z north 1\n", true),
+      ("{jan_1}{late_jan_1}", true),
+      ("{jan_1}2027-01-01T09:00:00.000Z s", true),
+      ("{jan_1}{late_jan_1}2027-01-01T23:5", true),
+      ("{jan_1}2027-01-01T09:00:00.000Z ", false),
+      ("{jan_1}", false),
+      (all_of_jan_1.replace("181", "182"), false),
+      ("{late_jan_1}{jan_1}{last_jan_1}", false),
+    )
+    write_file("b/2027-01-01.day", copied)
+
+    files = all_files()
+    if serves {
+      expect output_of("restore b") == jan_1_restored
+      check_jan_1_is_whole()
+      expect read_file("b/2027-01-01.day") == copied
+    } else {
+      expect flues("restore b")
+        == CommandResult { exit_code: 3, stdout: "no good copy of 2027-01-01\n" }
+      expect all_files() == files
+    }
+  })
+}
+
+test "restore needs a folder, and goes on past a copy that it can't read" with scenarios {
+  with_store(roomy, () => {
+    _ = output_of("add", "{jan_1}{jan_2}")
+    back_up()
+    for day in 1..=2 { remove_file("s/2027-01-0{day}.day") }
+    for name in ["nowhere", "b/label", "b/label/x"] {
+      expect flues("restore {name}") == complaint(2, "{name} isn't a folder")
+    }
+
+    deny("b/2027-01-01.day")
+    expect flues("restore b") == complaint(
+      3,
+      "couldn't restore 2027-01-01: b/2027-01-01.day: access is denied",
+      stdout: "no good copy of 2027-01-01\nrestored 2027-01-02\n",
+    )
+  })
+}
+
+test "no backup brings an expired day back" with scenarios {
+  with_store("--max-age 0 --quota 1M", () => {
+    log_through_damage()
+    _ = output_of("expire")
+    files = all_files()
+    expect output_of("restore b") == "nothing to restore\n"
+    expect all_files() == files
+  })
+}
+
+const all_views: List<Text> = ["s status", "s read", "s check"]
+
+test "whatever fails, a day is either restored or as it was" with scenarios {
+  set_time_limit(120s)
+  with_store(roomy, () => {
+    log_through_damage()
+    check_all_or_nothing("s restore b", reads: all_views)
+  })
+}
+
+test "on a full disk, restore leaves the day as it was and nothing behind" with scenarios {
+  with_store(roomy, () => {
+    log_through_damage()
+    files = all_files()
+    main_host().edit_disk((edit disk) => disk.free_bytes = 50)
+    ran = flues("restore b")
+    expect (ran.exit_code, ran.stdout) == (3, "")
+    expect ran.stderr.starts_with("flues: couldn't restore 2027-01-01: ")
+    expect files_of("2027-01-01") == ["s/2027-01-01.day", "s/2027-01-01.part1.day"]
+    for path in files_of("2027-01-01") { expect read_file_bytes(path) == files.get(path) }
+  })
+}
+
+test "restore and another command act as if one ran after the other" with scenarios {
+  set_time_limit(120s)
+  with_store("--max-age 3 --quota 1M", () => {
+    log_through_damage()
+    other = each(Concurrent.all.map(command => command.arguments) + ["s check", "s restore b"])
+    (first, second) = each(("s restore b", other), (other, "s restore b"))
+    check_concurrent(first, second, reads: all_views)
   })
 }

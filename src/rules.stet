@@ -4,7 +4,8 @@ import ./catalog { Catalog, DayFile, Extent, bytes_of, may_go, total_bytes }
 import ./days { Day }
 
 pub spec fn confirmed_part(catalog: Catalog, file: DayFile) -> Extent? {
-  if catalog.kept.get(file.day) is some(kept) { kept.parts.get(file.number) } else { none }
+  kept = try catalog.kept.get(file.day)
+  kept.parts.get(if file.number == 0 { 0 } else { file.number - kept.first_number })
 }
 
 pub spec fn confirmed_size(catalog: Catalog, file: DayFile) -> Int {

@@ -212,8 +212,11 @@ pub fn read_day(folder: Path, catalog: Catalog, day: Day) -> Contents? {
   kept = try catalog.kept.get(day)
   var contents = day_file.load(folder, day, kept)
 
-  // Readers take no lock, so a file may be missing because its day has just expired.
-  if contents.is_damaged() and catalog_file.load(folder).expired.has(day) { return none }
+  // Readers take no lock, so a file may be missing because a writer has just done away with it.
+  if contents.is_damaged() {
+    latest = catalog_file.load(folder)
+    if latest.has_retired_files(catalog, day) { return read_day(folder, latest, day) }
+  }
 
   if kept.parts.size > 1 {
     var seen = Set<Text>()
@@ -250,7 +253,7 @@ pub fn check(folder: Path, period: Period?) -> Findings {
     // Readers take no lock, so a file may be missing because a writer has just done away with it.
     if not damaged.is_empty() {
       latest = catalog_file.load(folder)
-      if damaged.any(damage => latest.expired.has(damage.day)) {
+      if damaged.any(damage => latest.has_retired_files(catalog, damage.day)) {
         catalog = latest
         continue
       }
@@ -266,8 +269,8 @@ pub data Expiry { days: List<Day>, catalog: Catalog, sweep_errors: List<io.Error
 // behind, nothing reads them, and the next expiry deletes them.
 pub fn expire(folder: Path, today: Day) -> Expiry {
   // No file is deleted until the catalog that expires its day is durable.
-  claim before day_file.sweep(_, swept) {
-    last catalog_file.save(_, saved) returned _ and identical(saved, swept)
+  claim before day_file.sweep(_, swept, scope) {
+    last catalog_file.save(_, saved) returned _ and identical(saved, swept) and scope is :all_days
   }
 
   claim after catalog_file.save(_, _) returned _ { day_file.sweep called }
@@ -276,8 +279,49 @@ pub fn expire(folder: Path, today: Day) -> Expiry {
   var catalog = catalog_file.load(folder)
   days = catalog.expire(today)
   catalog_file.save(locked, catalog)
-  sweep_errors = day_file.sweep(locked, catalog)
+  sweep_errors = day_file.sweep(locked, catalog, :all_days)
   Expiry { days, catalog, sweep_errors }
+}
+
+// What became of a damaged day.
+pub type Repair = restored | no_good_copy | read_failed(io.Error) | write_failed(io.Error)
+
+// Writes the day's new file, and records it in the catalog.
+fn repair_day(
+  folder: locking.LockedFolder,
+  backup: Path,
+  edit catalog: Catalog,
+  day: Day,
+) -> Repair {
+  planned = day_file.plan_restoration(folder.path, backup, day, catalog.kept[day]) catch error {
+    return :read_failed(error)
+  }
+
+  addition = planned else return :no_good_copy
+  catalog_file.keep_reserve(folder, catalog) catch error { return :write_failed(error) }
+  day_file.append(folder, addition) catch error { return :write_failed(error) }
+  catalog.record_restored(day, addition.extent)
+  :restored
+}
+
+pub data Restoration { repairs: Map<Day, Repair>, sweep_errors: List<io.Error> }
+
+// The new files count for nothing until the catalog is saved, and the old ones aren't touched
+// until then. If a crash leaves those behind, the next restore or expiry deletes them.
+pub fn restore(folder: Path, backup: Path) -> Restoration {
+  locked = locking.lock(folder)
+  var catalog = catalog_file.load(folder)
+  var repairs = Map<Day, Repair>()
+  for damage in find_damage(folder, catalog, catalog.days_in(none)) {
+    repairs[damage.day] = repair_day(locked, backup, edit catalog, damage.day)
+  }
+
+  catalog_file.save(locked, catalog)
+  touched = catalog.kept.keys().filter(day => {
+    catalog.kept[day].first_number > 0 or repairs.get(day) is some(:write_failed(_))
+  })
+
+  Restoration { repairs, sweep_errors: day_file.sweep(locked, catalog, :just(Set.of(touched))) }
 }
 
 fn change_catalog<E>(folder: Path, change: fn(edit Catalog) fails E) -> Catalog {
