@@ -14,11 +14,13 @@ fn set_clock(timestamp: Str) {
   move_clock(moment - Moment.from_ms(checkpoint().at))
 }
 
-// Runs the scene on January 6, 2027, on a machine that has an empty store in the folder s.
+// Runs the scene on January 6, 2027, on a machine that has an empty store in the folder s, and an
+// empty backup in b.
 fn with_store(limits: Str, scene: fn()) {
   scenarios.run(main, autostart: false, () => {
     set_clock("2027-01-06T12:00:00Z")
     _ = output_of("init {limits}")
+    back_up()
     scene()
   })
 }
@@ -668,6 +670,7 @@ fn run_step(step: Step) -> CommandResult {
     :release(inspector) => flues("release {inspector}")
     :set_limits(max_age, quota) => flues("limits --max-age {max_age} --quota {quota}")
     :expire_on(_) => flues("expire")
+    :restore => flues("restore b")
   }
 }
 
@@ -1279,5 +1282,104 @@ test "restore and another command act as if one ran after the other" with scenar
     other = each(Concurrent.all.map(command => command.arguments) + ["s check", "s restore b"])
     (first, second) = each(("s restore b", other), (other, "s restore b"))
     check_concurrent(first, second, reads: all_views)
+  })
+}
+
+// Two days are few enough for damage, logging and restoring to meet often.
+type BusyDay = Int where 1 <= it <= 2
+
+type Event =
+  | log(BusyDay, model.Hour)
+  | spoil(day: BusyDay, file: u8, line: u8, is_cut: Bool)
+  | back_up
+  | restore
+  | other(Step)
+
+// Changes a line in one of the day's files, or cuts the file off there.
+fn spoil(edit expected: Model, day: BusyDay, file: u8, line: u8, is_cut: Bool) {
+  paths = files_of("2027-01-0{day}").sorted_by(path => path.size)
+  if paths.is_empty() { return }
+  which = Int(file) % paths.size
+  positions =
+    List.filled_by(expected.files.size, at => at).filter(at => expected.files[at].day == day)
+  edit on_disk = expected.files[positions[which]].on_disk
+  if on_disk.is_empty() { return }
+
+  at = Int(line) % on_disk.size
+  var contents = read_file_bytes(paths[which]) else panic("it was listed")
+  if is_cut {
+    on_disk.truncate(at)
+    contents.truncate(at * jan_1.size)
+  } else {
+    on_disk[at] = none
+    contents[at * jan_1.size] = '3'
+  }
+
+  write_file(paths[which], contents)
+}
+
+fn check_event(edit expected: Model, event: Event) {
+  match event {
+    :log(day, hour) => expect perform(:add([(day, hour)])) == expected.apply(:add([(day, hour)]))
+    :spoil(day, file, line, is_cut) => spoil(edit expected, day, file, line, is_cut)
+    :back_up => {
+      back_up()
+      expected.backup = expected.files
+    }
+    :restore => expect perform(:restore) == expected.apply(:restore)
+    :other(step) => expect perform(step) == expected.apply(step)
+  }
+
+  power_loss()
+  expect flues("check") == expected.check()
+  expect flues("read 2027-01-01 2027-01-31") == expected.read_january()
+  expect output_of("status") == expected.status()
+  expect files_of("2027").size == expected.files.size
+}
+
+// Both days are damaged and can be restored, and the first has been logged through.
+const first_damage: List<Event> = [
+  :other(:add([(1, 0), (1, 1), (2, 0)])),
+  :back_up,
+  :spoil(1, 0, 0, false),
+  :spoil(2, 0, 0, true),
+  :log(1, 1),
+]
+
+test "the store matches a model through damage, backups and restores" (events: List<Event>)
+    with scenarios {
+  set_time_limit(120s)
+  with_store("--max-age 3 --quota 105", () => {
+    var expected = Model { max_age: 3, quota: 105 }
+    for event in first_damage + events + [:restore] { check_event(edit expected, event) }
+  })
+}
+
+test "damage in the later readings is mended by a backup that has them" with scenarios {
+  with_store(roomy, () => {
+    log_through_damage()
+    write_file("s/2027-01-01.part1.day", "#")
+    expect flues("restore b").stdout == "no good copy of 2027-01-01\n"
+    expect flues("check").stdout.starts_with("damaged 2027-01-01: 4 readings unreadable\n")
+
+    write_file("b/2027-01-01.part1.day", "{last_jan_1}{jan_1}")
+    expect output_of("restore b") == jan_1_restored
+    check_jan_1_is_whole()
+  })
+}
+
+test "other commands work on whatever a broken-off restore has left" with scenarios {
+  set_time_limit(120s)
+  with_store("--max-age 4 --quota 105", () => {
+    var expected = Model { max_age: 4, quota: 105 }
+    for event in first_damage { check_event(edit expected, event) }
+
+    // Each day is restored or not by itself, so this leaves just one with a good copy.
+    remove_file("b/2027-01-02.day")
+    expected.backup.retain(file => file.day == 1)
+
+    next = each(Step.add([(1, 2), (1, 0), (2, 1)]), Step.expire_on(6))
+    expected = check_interruption(expected, :restore, next)
+    check_event(edit expected, :restore)
   })
 }
