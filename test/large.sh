@@ -23,6 +23,16 @@ PYTHON
 "$PROGRAM" store read > all
 cat years busy_day | cmp - all
 
+# Every day is damaged, and takes all of its readings again, before it's restored.
+"$PROGRAM" store check | grep -qx "checked 3651 days, 0 damaged"
+cp -r store backup
+truncate -s 10 store/*.day
+cat years busy_day | "$PROGRAM" store add 2> /dev/null | grep -qx "added 778800 readings"
+"$PROGRAM" store check | grep -qx "checked 3651 days, 3651 damaged"
+"$PROGRAM" store restore backup > restored
+test "$(grep -c '^restored ' restored)" = 3651
+diff -r -x catalog -x reserve -x stamp store backup
+
 "$PROGRAM" store hold audit 2020-01-01 > /dev/null
 "$PROGRAM" store expire > expiry
 test "$(grep -c '^expired ' expiry)" = 3650

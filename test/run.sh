@@ -96,3 +96,56 @@ mkdir alone
 cp older alone/catalog
 "$PROGRAM" alone status > out
 expect_text out "hold audit: $held"
+
+# Damage is found, logged through and restored.
+expect_output() { printf '%s\n' "$@" | diff - out; }
+
+rm -r store
+expect_exit 0 init --max-age 30 --quota 1M
+expect_exit 0 add <<END
+2020-03-01T08:00:00Z north 182.5
+2020-03-01T09:00:00Z south 171
+2020-03-02T08:00:00Z north 183.25
+2020-03-03T08:00:00Z north 180
+END
+sed -i 's/182.5/132.5/' store/2020-03-01.day
+printf '2020-03-02T08:00:00.000Z north 18' > store/2020-03-02.day
+
+expect_exit 0 hold audit-17 2020-03-01
+expect_text err damaged
+expect_exit 0 add <<END
+2020-03-01T10:00:00Z north 184
+2020-03-01T09:00:00Z south 171
+2020-03-03T08:00:00Z north 180
+END
+expect_output "added 2 readings" "already had 1 reading"
+expect_text err damaged
+expect_exit 3 check
+expect_output "damaged 2020-03-01: 2 readings unreadable, held" \
+  "damaged 2020-03-02: 1 reading unreadable" "checked 3 days, 2 damaged"
+expect_exit 3 read 2020-03-01
+expect_output "2020-03-01T09:00:00.000Z south 171" "2020-03-01T10:00:00.000Z north 184"
+
+expect_exit 2 restore backup
+expect_exit 2 restore older
+mkdir backup
+echo "2020-03-01T08:00:00.000Z north 182.5" > backup/2020-03-01.day
+echo "2020-03-02T08:00:00.000Z north 183.75" > backup/2020-03-02.day
+echo "2020-03-04T08:00:00.000Z north 180" > backup/2020-03-04.day
+expect_exit 3 restore backup
+expect_output "restored 2020-03-01" "no good copy of 2020-03-02"
+expect_exit 0 status
+expect_output "max age 30 days" "quota 1048576 bytes" "size 180 bytes" "expired 0 days" \
+  "hold audit-17: 2020-03-01" "day 2020-03-01: 3 readings, 107 bytes, held" \
+  "day 2020-03-02: 1 reading, 38 bytes" "day 2020-03-03: 1 reading, 35 bytes"
+
+# So is something else that has taken a file's place.
+echo "2020-03-02T08:00:00.000Z north 183.25" > backup/2020-03-02.day
+for make_impostor in mkdir "ln -s 2020-03-02.day" "ln -s nowhere" "ln -s ../older"; do
+  rm store/2020-03-02.day
+  $make_impostor store/2020-03-02.day
+  expect_exit 3 check
+  expect_exit 0 add 2020-03-02T08:00:00Z north 183.25
+  expect_exit 0 restore backup
+  cmp store/2020-03-02.day backup/2020-03-02.day
+done
