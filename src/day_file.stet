@@ -136,7 +136,9 @@ fn readable_lines(folder: Path, day: Day, kept: KeptDay) -> Readable {
     }
 
     if at == kept.parts.size - 1 { next_file = sound.file }
-    lines.append(sound.lines)
+
+    // In this order, a day's only file isn't copied.
+    lines = take sound.lines + lines
   }
 
   Readable { lines, next_file, is_damaged }

@@ -441,7 +441,8 @@ fn check(folder: Path, period: Period?) -> Outcome {
 }
 
 fn restore(folder: Path, backup: Path) -> Outcome {
-  if io.stat(backup)?.kind != :folder {
+  found = io.stat(backup) catch io.Error { reason: :invalid, .. } { none }
+  if found?.kind != :folder {
     return complain(:bad_input, "{backup.display()} isn't a folder")
   }
 

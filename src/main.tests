@@ -1229,7 +1229,7 @@ test "restore needs a folder, and goes on past a copy that it can't read" with s
     _ = output_of("add", "{jan_1}{jan_2}")
     back_up()
     for day in 1..=2 { remove_file("s/2027-01-0{day}.day") }
-    for name in ["nowhere", "b/label", "b/label/x"] {
+    for name in ["nowhere", "b/label", "b/label/x", "x".repeat(300)] {
       expect flues("restore {name}") == complaint(2, "{name} isn't a folder")
     }
 
