@@ -47,7 +47,7 @@ pub spec fn KeptDay.extends(self, earlier: KeptDay) -> Bool {
 pub fn KeptDay.next_number(self) -> Size { @first_number + @parts.size }
 
 // Returns the position of the part that this file has, had or would have.
-fn KeptDay.part_in(self, number: Size) -> Int {
+pub fn KeptDay.part_in(self, number: Size) -> Int {
   if number == 0 { 0 } else { number - @first_number }
 }
 
@@ -162,6 +162,12 @@ pub fn Catalog.excess(self) -> Int? {
 
 // Returns the kept days of the period, or else all of them, oldest first.
 pub fn Catalog.days_in(self, period: Period?) -> List<Day> {
+  claim every day: Day {
+    result.has(day)
+      == (@kept.has(day)
+        and if period is some(given) { given.first <= day <= given.last } else { true })
+  }
+
   wanted = period else return @kept.keys().sorted()
   @kept.keys().filter(day => wanted.has(day)).sorted()
 }

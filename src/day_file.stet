@@ -30,6 +30,15 @@ pub spec fn Addition.continues(self, kept: KeptDay) -> Bool {
     and @extent.checksum == crc.crc32(extent.checksum, @lines)
 }
 
+// Whether `now` ends with this file's new extent, and has all the earlier parts as they were.
+pub spec fn Addition.turns(self, was: KeptDay, now: KeptDay) -> Bool {
+  position = was.part_in(@file.number)
+  now.first_number == was.first_number
+    and now.parts.size == position + 1
+    and now.parts.get(position) == @extent
+    and every at in 0..position { now.parts.get(at) == was.parts.get(at) }
+}
+
 fn name_of(file: DayFile) -> Text {
   if file.number == 0 { "{file.day}.day" } else { "{file.day}.part{file.number}.day" }
 }
@@ -47,10 +56,12 @@ test "a file is known by its name" (file: DayFile) { expect file_named(name_of(f
 
 expect file_named("2027-01-01.part{each("", "0", "01", "x")}.day") is none
 
+spec fn is_confirmed_by(lines: [u8], extent: Extent) -> Bool {
+  lines.size == extent.bytes and crc.crc32(0, lines) == extent.checksum
+}
+
 fn confirmed_bytes(folder: Path, file: DayFile, extent: Extent) -> List<u8> {
-  claim if succeeds {
-    result.size == extent.bytes and crc.crc32(0, result) == extent.checksum
-  }
+  claim if succeeds { is_confirmed_by(result, extent) }
 
   damage = DamagedDay { day: file.day }
   opened = open_if_present(folder, file) else fail damage
@@ -70,6 +81,11 @@ fn places_of(day: Day, kept: KeptDay, at: Size) -> List<DayFile> {
 }
 
 fn read_part(folder: Path, day: Day, kept: KeptDay, at: Size) -> SoundPart {
+  claim if succeeds { is_confirmed_by(result.lines, kept.parts[at]) }
+  claim if succeeds {
+    result.file.day == day and kept.part_in(result.file.number) == at
+  }
+
   for file in places_of(day, kept, at) {
     lines = confirmed_bytes(folder, file, kept.parts[at]) catch DamagedDay(_) { continue }
     return SoundPart { file, lines }
@@ -95,6 +111,11 @@ pub fn Contents.is_damaged(self) -> Bool { not @problems.is_empty() }
 
 // The readings are in the order in which they arrived. One may be in several files.
 pub fn load(folder: Path, day: Day, kept: KeptDay) -> Contents {
+  // Only confirmed lines become readings, and the day is damaged unless all of its parts did.
+  claim before parse(_, lines) { last read_part returned sound and lines == sound.lines }
+  claim every at in 0..kept.parts.size { read_part(folder, day, kept, at) called }
+  claim result.is_damaged() == (read_part failed or parse failed)
+
   var contents = Contents {}
   for at, extent in kept.parts {
     parsed = parse(day, read_part(folder, day, kept, at).lines) catch e {
@@ -228,6 +249,8 @@ fn completed(start: [u8], folder: Path, file: DayFile, extent: Extent) -> List<u
 }
 
 fn part_from_backup(folder: Path, backup: Path, places: [DayFile], extent: Extent) -> List<u8>? {
+  claim if succeeds and result is some(lines) { is_confirmed_by(lines, extent) }
+
   for copied in places {
     opened = open_if_present(backup, copied) else continue
     start = opened.read_exact(0, min(opened.size(), extent.bytes)) else continue
@@ -253,6 +276,12 @@ fn part_from_store(folder: Path, day: Day, kept: KeptDay, at: Size) -> List<u8>?
 }
 
 fn distinct_lines(parts: [List<u8>]) -> Set<List<u8>> {
+  claim every line: List<u8> {
+    result.has(line)
+      == (not line.is_empty()
+        and any confirmed in parts { confirmed.split('\n').remaining().has(line) })
+  }
+
   var lines = Set<List<u8>>()
   for confirmed in parts {
     for line in confirmed.split('\n') {
@@ -266,6 +295,26 @@ fn distinct_lines(parts: [List<u8>]) -> Set<List<u8>> {
 // Plans a new file that has each of the day's confirmed lines once. Returns none if one of its
 // parts is damaged and has no good copy.
 pub fn plan_restoration(folder: Path, backup: Path, day: Day, kept: KeptDay) -> Addition? {
+  claim if succeeds and result is some(addition) {
+    addition.file.day == day
+      and addition.file.number == kept.first_number + kept.parts.size
+      and addition.start == 0
+      and is_confirmed_by(addition.lines, addition.extent)
+      and addition.extent.readings > 0
+  }
+
+  // Wherever each part came from, it's just what the store confirmed.
+  claim before distinct_lines(found) {
+    found.size == kept.parts.size
+      and every at, extent in kept.parts { is_confirmed_by(found[at], extent) }
+  }
+
+  claim if succeeds and result is some(addition) {
+    last distinct_lines returned joined
+      and addition.lines == joined.keys().flat_map(line => line + ['\n'])
+      and addition.extent.readings == joined.size
+  }
+
   var parts = List<List<u8>>()
   for at, extent in kept.parts {
     found = part_from_store(folder, day, kept, at)
@@ -315,8 +364,8 @@ pub fn Scope.has(self, day: Day) -> Bool {
   }
 }
 
-spec fn has_swept(name: Str, catalog: Catalog, scope: Scope) -> Bool {
-  if file_named(name) is some(file) and scope.has(file.day) {
+spec fn has_swept(named: DayFile?, catalog: Catalog, scope: Scope) -> Bool {
+  if named is some(file) and scope.has(file.day) {
     if catalog.extent_of(file) is not none { trim(_, file) called } else { delete(_, file) called }
   }
 }
@@ -333,7 +382,7 @@ pub fn sweep(folder: LockedFolder, catalog: Catalog, scope: Scope) -> List<io.Er
   claim io.list_names failed
     or (last io.list_names(listed) returned names
       and listed == folder.path
-      and every name in names { has_swept(name, catalog, scope) })
+      and every name in names { has_swept(file_named(name), catalog, scope) })
 
   // And no file that stays goes unreported.
   claim not result.is_empty() or (io.list_names never failed and delete never failed)
@@ -346,7 +395,9 @@ pub fn sweep(folder: LockedFolder, catalog: Catalog, scope: Scope) -> List<io.Er
   }
 
   names = io.list_names(folder.path) catch error { return errors + [error] }
-  for name in names {
+  for at, name in names {
+    invariant every done in names[..at] { has_swept(file_named(done), catalog, scope) }
+
     file = file_named(name) else continue
     if not scope.has(file.day) { continue }
     if catalog.extent_of(file) is some(extent) {

@@ -44,9 +44,16 @@ claim before catalog_file.save(folder, _) {
         and names.all(name => file_trees.is_unfinished(name))))
 }
 
-// No save loses a kept day's readings, expires a held day or brings back an expired one.
+// No save loses a kept day's readings, expires a held day or brings back an expired one. A restore
+// puts a day's readings in a new file, which a later claim covers.
 claim before catalog_file.save(_, now) {
-  every catalog_file.load(_) returned was { rules.keeps_readings(was, now) }
+  every catalog_file.load(_) returned was {
+    if is_restore_asked() {
+      rules.has_same_days_and_holds(was, now)
+    } else {
+      rules.keeps_readings(was, now)
+    }
+  }
 }
 
 claim before catalog_file.save(_, now) {
@@ -97,23 +104,26 @@ claim before catalog_file.save(_, now) {
 }
 
 // A day's file is cut only where its confirmed part ends, by the store's latest catalog. It's never
-// cut after this run has added to it.
+// cut between this run's adding to it and confirming that.
 claim before day_file.open_at(folder, file, size) {
-  (every day_file.append(_, earlier) returned _ { earlier.file.day != file.day })
-    and if catalog_file.save called {
-      last catalog_file.save(_, saved) returned _ and size == rules.confirmed_size(saved, file)
-    } else {
-      last catalog_file.load(source) returned loaded
-        and source == folder.path
-        and size == rules.confirmed_size(loaded, file)
-    }
+  if catalog_file.save called {
+    last catalog_file.save(_, saved) returned _ and size == rules.confirmed_size(saved, file)
+  } else {
+    (every day_file.append(_, earlier) returned _ { earlier.file.day != file.day })
+      and last catalog_file.load(source) returned loaded
+      and source == folder.path
+      and size == rules.confirmed_size(loaded, file)
+  }
 }
 
-// A catalog confirms more of a day only once just those lines are on the disk.
+// A catalog confirms more of a day, or its restored file, only once just those lines are on the
+// disk.
 claim before catalog_file.save(_, now) {
   every day, kept in now.kept {
     last catalog_file.load(_) returned was
-      and (was.kept.get(day) == kept or has_appended(was, day, kept))
+      and (was.kept.get(day) == kept
+        or has_appended(was, day, kept)
+        or store.has_restored(was, day, kept))
   }
 }
 
@@ -131,6 +141,14 @@ claim before day_file.delete(_, file) {
   last catalog_file.save(_, saved) returned _ and rules.confirmed_part(saved, file) is none
 }
 
+// A file takes its day's plain name only once a durable catalog has it as that day's first.
+claim before day_file.move_into_place(_, file, extent) {
+  last catalog_file.save(_, saved) returned _
+    and saved.kept.get(file.day) is some(kept)
+    and file.number == kept.first_number
+    and kept.parts.first() == extent
+}
+
 claim never uses day_file.sweep except [store.expire, store.restore]
 claim never uses day_file.delete except [day_file.sweep]
 
@@ -138,12 +156,14 @@ spec fn is_asked(command: Command) -> Bool {
   last cli.read<Options> returned options and options.command == command
 }
 
+spec fn is_restore_asked() -> Bool {
+  last cli.read<Options> returned options and options.command is :restore(_)
+}
+
 spec fn has_appended(was: Catalog, day: Day, now: KeptDay) -> Bool {
   kept = was.kept.get(day) else KeptDay {}
   any day_file.append(_, addition) returned _ {
-    addition.file.day == day
-      and addition.continues(kept)
-      and now == kept.with_extent(addition.file.number, addition.extent)
+    addition.file.day == day and addition.continues(kept) and addition.turns(kept, now)
   }
 }
 
@@ -352,7 +372,7 @@ fn place_hold(folder: Path, hold: Hold) -> Outcome {
     return complain(:refused, "nothing was held: {gone.day} has expired")
   }
 
-  for damage in damaged { warn("{DamagedDay { day: damage.day }}") }
+  for day, _ in damaged { warn("{DamagedDay { day }}") }
   Console.print("held {hold.period} for {hold.name}")
   :done
 }
@@ -430,10 +450,15 @@ fn check(folder: Path, period: Period?) -> Outcome {
   claim never uses files except [files.read]
   claim never uses io.lock
 
+  // It passes only if each kept day of the period has loaded in full, as it would for `read`.
+  claim if succeeds and result is :done {
+    any catalog_file.load(_) returned catalog { store.has_passed(catalog, period) }
+  }
+
   found = store.check(folder, period)
-  for damage in found.damaged {
-    note = held_note(found.catalog, damage.day)
-    Console.print("damaged {damage.day}: {counted(damage.unreadable, "reading")} unreadable{note}")
+  for day, unreadable in found.damaged {
+    note = held_note(found.catalog, day)
+    Console.print("damaged {day}: {counted(unreadable, "reading")} unreadable{note}")
   }
 
   Console.print("checked {counted(found.checked, "day")}, {found.damaged.size} damaged")

@@ -19,6 +19,13 @@ pub spec fn keeps_readings(was: Catalog, now: Catalog) -> Bool {
   }
 }
 
+// Rule 13. A restore brings in no day and drops none, and leaves the holds alone.
+pub spec fn has_same_days_and_holds(was: Catalog, now: Catalog) -> Bool {
+  (every day: Day { now.kept.has(day) == was.kept.has(day) })
+    and identical(now.expired, was.expired)
+    and identical(now.holds, was.holds)
+}
+
 // Rule 3. A held day is never expired.
 pub spec fn keeps_held_days(was: Catalog, now: Catalog) -> Bool {
   every day in now.expired {

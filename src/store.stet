@@ -11,6 +11,7 @@ import ./day_file { Addition, Contents }
 import ./days { Day, Period }
 import ./locking
 import ./readings { Name, Reading }
+import ./rules
 
 pub data FolderNotEmpty {}
 
@@ -36,13 +37,13 @@ pub fn set_limits(folder: Path, max_age_days: Size?, quota_bytes: Size?) -> Limi
 }
 
 // Returns the damage in the hold's period.
-pub fn place_hold(folder: Path, hold: Hold) -> List<Damage> {
+pub fn place_hold(folder: Path, hold: Hold) -> Map<Day, Int> {
   // A hold is confirmed only once a catalog that has it is durable.
   claim if succeeds {
     last catalog_file.save(_, saved) returned _ and saved.holds.has(hold)
   }
 
-  var damaged = List<Damage>()
+  var damaged = Map<Day, Int>()
   _ = change_catalog(folder, (edit catalog) => {
     catalog.place_hold(hold)
     damaged = find_damage(folder, catalog, catalog.days_in(hold.period))
@@ -85,7 +86,8 @@ spec fn differs_by(was: Catalog, now: Catalog, additions: Map<Day, Addition>) ->
     addition.file.day == day
       and not was.expired.has(day)
       and addition.continues(kept)
-      and now.kept.get(day) == kept.with_extent(addition.file.number, addition.extent)
+      and now.kept.get(day) is some(grown)
+      and addition.turns(kept, grown)
   })
     and (every day: Day { additions.has(day) or now.kept.get(day) == was.kept.get(day) })
     and now.limits == was.limits
@@ -227,33 +229,52 @@ pub fn read_day(folder: Path, catalog: Catalog, day: Day) -> Contents? {
   contents
 }
 
-pub data Damage { day: Day, unreadable: Int }
+spec fn has_loaded_in_full(day: Day, kept: KeptDay?) -> Bool {
+  any day_file.load(_, loaded_day, loaded) returned contents {
+    loaded_day == day and kept == loaded and not contents.is_damaged()
+  }
+}
 
-// Loads each of these kept days just as `read` does, so that the two can't disagree.
-fn find_damage(folder: Path, catalog: Catalog, days: [Day]) -> List<Damage> {
-  var damaged = List<Damage>()
+pub spec fn has_passed(catalog: Catalog, period: Period?) -> Bool {
+  every day, kept in catalog.kept {
+    (period is some(wanted) and (day < wanted.first or day > wanted.last))
+      or has_loaded_in_full(day, kept)
+  }
+}
+
+// Returns how many readings are unreadable in each of these kept days that's damaged. It loads them
+// just as `read` does, so that the two can't disagree.
+fn find_damage(folder: Path, catalog: Catalog, days: [Day]) -> Map<Day, Int> {
+  claim every day in days {
+    result.has(day) or has_loaded_in_full(day, catalog.kept.get(day))
+  }
+
+  var damaged = Map<Day, Int>()
   for day in days {
     contents = day_file.load(folder, day, catalog.kept[day])
-    if contents.is_damaged() {
-      damaged.push(Damage { day, unreadable: contents.unreadable })
-    }
+    if contents.is_damaged() { damaged[day] = contents.unreadable }
   }
 
   damaged
 }
 
-pub data Findings { catalog: Catalog, checked: Size, damaged: List<Damage> }
+pub data Findings { catalog: Catalog, checked: Size, damaged: Map<Day, Int> }
 
 pub fn check(folder: Path, period: Period?) -> Findings {
+  claim if succeeds { catalog_file.load(folder) returned result.catalog }
+  claim if succeeds and result.damaged.is_empty() { has_passed(result.catalog, period) }
+
   var catalog = catalog_file.load(folder)
   loop {
+    invariant catalog_file.load(folder) returned catalog
+
     days = catalog.days_in(period)
     damaged = find_damage(folder, catalog, days)
 
     // Readers take no lock, so a file may be missing because a writer has just done away with it.
     if not damaged.is_empty() {
       latest = catalog_file.load(folder)
-      if damaged.any(damage => latest.has_retired_files(catalog, damage.day)) {
+      if damaged.any((day, _) => latest.has_retired_files(catalog, day)) {
         catalog = latest
         continue
       }
@@ -286,6 +307,17 @@ pub fn expire(folder: Path, today: Day) -> Expiry {
 // What became of a damaged day.
 pub type Repair = restored | no_good_copy | read_failed(io.Error) | write_failed(io.Error)
 
+// Whether the day now has just the file that was planned from all of its parts, and written.
+pub spec fn has_restored(was: Catalog, day: Day, now: KeptDay) -> Bool {
+  any day_file.plan_restoration(_, _, planned, kept) returned some(addition) {
+    planned == day
+      and was.kept.get(day) == kept
+      and day_file.append(_, addition) returned _
+      and now.first_number == addition.file.number
+      and now.parts == [addition.extent]
+  }
+}
+
 // Writes the day's new file, and records it in the catalog.
 fn repair_day(
   folder: locking.LockedFolder,
@@ -312,8 +344,19 @@ pub fn restore(folder: Path, backup: Path) -> Restoration {
   locked = locking.lock(folder)
   var catalog = catalog_file.load(folder)
   var repairs = Map<Day, Repair>()
-  for damage in find_damage(folder, catalog, catalog.days_in(none)) {
-    repairs[damage.day] = repair_day(locked, backup, edit catalog, damage.day)
+  spec loaded = catalog
+  damaged = find_damage(folder, catalog, catalog.days_in(none))
+  for day, _ in damaged {
+    invariant rules.has_same_days_and_holds(loaded, catalog) and catalog.limits == loaded.limits
+    invariant every other, kept in catalog.kept {
+      loaded.kept.get(other) == kept or (not _rest.has(other) and has_restored(loaded, other, kept))
+    }
+
+    invariant every day_file.append(_, done) returned _ {
+      not _rest.has(done.file.day) and rules.confirmed_part(catalog, done.file) == done.extent
+    }
+
+    repairs[day] = repair_day(locked, backup, edit catalog, day)
   }
 
   catalog_file.save(locked, catalog)
