@@ -135,7 +135,7 @@ pub fn load(folder: Path, day: Day, kept: KeptDay) -> Contents {
 }
 
 // The lines of a day's sound files, and the file that takes its next ones.
-data Readable { lines: List<u8>, next_file: DayFile, is_damaged: Bool }
+data Readable { parts: List<List<u8>>, next_file: DayFile, is_damaged: Bool }
 
 // It fails on an error that's the disk's or the system's, and not one file's.
 fn readable_lines(folder: Path, day: Day, kept: KeptDay) -> Readable {
@@ -143,9 +143,18 @@ fn readable_lines(folder: Path, day: Day, kept: KeptDay) -> Readable {
     result.next_file.day == day and kept.may_grow_in(result.next_file.number)
   }
 
-  var lines = List<u8>()
+  claim if succeeds {
+    every at in 0..kept.parts.size { read_part(folder, day, kept, at) called }
+  }
+
+  claim if succeeds {
+    every lines: List<u8> {
+      result.parts.has(lines) == any read_part returned sound { sound.lines == lines }
+    }
+  }
+
+  var parts = List<List<u8>>(), is_damaged = false
   var next_file = DayFile { day, number: kept.next_number() }
-  var is_damaged = false
   for at in 0..kept.parts.size {
     sound = read_part(folder, day, kept, at) catch e {
       if e is io.Error(error) and error.reason is not :denied | :is_folder | :not_file | :invalid {
@@ -157,27 +166,44 @@ fn readable_lines(folder: Path, day: Day, kept: KeptDay) -> Readable {
     }
 
     if at == kept.parts.size - 1 { next_file = sound.file }
-
-    // In this order, a day's only file isn't copied.
-    lines = take sound.lines + lines
+    parts.push(take sound.lines)
   }
 
-  Readable { lines, next_file, is_damaged }
+  Readable { parts, next_file, is_damaged }
+}
+
+spec fn has_line(parts: [List<u8>], line: [u8]) -> Bool {
+  any confirmed in parts { confirmed.split('\n').remaining().has(line) }
+}
+
+fn remove_lines(edit lines: Set<List<u8>>, confirmed: [u8]) {
+  claim every line: List<u8> {
+    lines.has(line) == ((old lines).has(line) and not confirmed.split('\n').remaining().has(line))
+  }
+
+  for line in confirmed.split('\n') { lines.swap_remove(line) }
 }
 
 // Leaves out the readings that the day already has, so that a logger can safely send again
 // whatever it has no confirmation for.
-fn new_lines(confirmed: [u8], arrivals: [Reading]) -> Set<List<u8>> {
+fn new_lines(parts: [List<u8>], arrivals: [Reading]) -> Set<List<u8>> {
   // No other reading is left out, and none is made up.
   claim every line: List<u8> {
     result.has(line)
-      == (arrivals.any(reading => reading.line().bytes == line)
-        and not confirmed.split('\n').remaining().has(line))
+      == (arrivals.any(reading => reading.line().bytes == line) and not has_line(parts, line))
   }
 
   var fresh = Set<List<u8>>()
   for reading in arrivals { fresh.put(reading.line().into_bytes()) }
-  for line in confirmed.split('\n') { fresh.swap_remove(line) }
+  spec arrived = fresh
+  for at, confirmed in parts {
+    invariant every line: List<u8> {
+      fresh.has(line) == (arrived.has(line) and not has_line(parts[..at], line))
+    }
+
+    remove_lines(edit fresh, confirmed)
+  }
+
   fresh
 }
 
@@ -191,7 +217,7 @@ pub fn plan_addition(folder: Path, day: Day, kept: KeptDay, arrivals: [Reading])
   // The lines are those of the arrivals that aren't among the day's readable ones.
   claim before new_lines(confirmed, given) {
     last readable_lines(folder, day, kept) returned readable
-      and confirmed == readable.lines
+      and confirmed == readable.parts
       and identical(given, arrivals)
   }
 
@@ -209,7 +235,7 @@ pub fn plan_addition(folder: Path, day: Day, kept: KeptDay, arrivals: [Reading])
   claim if succeeds { result.addition.lines.is_empty() or result.added > 0 }
 
   readable = readable_lines(folder, day, kept)
-  fresh = new_lines(readable.lines, arrivals)
+  fresh = new_lines(readable.parts, arrivals)
   file = readable.next_file
   addition = addition_to(file, kept.extent_in(file.number) else Extent {}, fresh)
   DayPlan { addition, added: fresh.size, is_damaged: readable.is_damaged }
@@ -277,9 +303,7 @@ fn part_from_store(folder: Path, day: Day, kept: KeptDay, at: Size) -> List<u8>?
 
 fn distinct_lines(parts: [List<u8>]) -> Set<List<u8>> {
   claim every line: List<u8> {
-    result.has(line)
-      == (not line.is_empty()
-        and any confirmed in parts { confirmed.split('\n').remaining().has(line) })
+    result.has(line) == (not line.is_empty() and has_line(parts, line))
   }
 
   var lines = Set<List<u8>>()
