@@ -1383,3 +1383,14 @@ test "other commands work on whatever a broken-off restore has left" with scenar
     check_event(edit expected, :restore)
   })
 }
+
+test "a day of several files can be read and checked while it grows or expires" with scenarios {
+  set_time_limit(120s)
+  with_store("--max-age 3 --quota 1M", () => {
+    log_through_damage()
+    if each(true, false) { write_file("s/2027-01-01.day", "{jan_1}{late_jan_1}") }
+    first = each("s check", Concurrent.read.arguments, Concurrent.add_late.arguments)
+    second = each(Concurrent.add_other, Concurrent.expire).arguments
+    check_concurrent(first, second, reads: all_views)
+  })
+}
