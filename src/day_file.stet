@@ -301,16 +301,30 @@ fn part_from_store(folder: Path, day: Day, kept: KeptDay, at: Size) -> List<u8>?
   sound.lines
 }
 
+fn put_lines(edit lines: Set<List<u8>>, confirmed: [u8]) {
+  claim every line: List<u8> {
+    lines.has(line)
+      == ((old lines).has(line)
+        or (not line.is_empty() and confirmed.split('\n').remaining().has(line)))
+  }
+
+  for line in confirmed.split('\n') {
+    if not line.is_empty() { lines.put(line) }
+  }
+}
+
 fn distinct_lines(parts: [List<u8>]) -> Set<List<u8>> {
   claim every line: List<u8> {
     result.has(line) == (not line.is_empty() and has_line(parts, line))
   }
 
   var lines = Set<List<u8>>()
-  for confirmed in parts {
-    for line in confirmed.split('\n') {
-      if not line.is_empty() { lines.put(line) }
+  for at, confirmed in parts {
+    invariant every line: List<u8> {
+      lines.has(line) == (not line.is_empty() and has_line(parts[..at], line))
     }
+
+    put_lines(edit lines, confirmed)
   }
 
   lines
