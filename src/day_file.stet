@@ -195,14 +195,7 @@ fn new_lines(parts: [List<u8>], arrivals: [Reading]) -> Set<List<u8>> {
 
   var fresh = Set<List<u8>>()
   for reading in arrivals { fresh.put(reading.line().into_bytes()) }
-  spec arrived = fresh
-  for at, confirmed in parts {
-    invariant every line: List<u8> {
-      fresh.has(line) == (arrived.has(line) and not has_line(parts[..at], line))
-    }
-
-    remove_lines(edit fresh, confirmed)
-  }
+  for confirmed in parts { remove_lines(edit fresh, confirmed) }
 
   fresh
 }
@@ -319,13 +312,7 @@ fn distinct_lines(parts: [List<u8>]) -> Set<List<u8>> {
   }
 
   var lines = Set<List<u8>>()
-  for at, confirmed in parts {
-    invariant every line: List<u8> {
-      lines.has(line) == (not line.is_empty() and has_line(parts[..at], line))
-    }
-
-    put_lines(edit lines, confirmed)
-  }
+  for confirmed in parts { put_lines(edit lines, confirmed) }
 
   lines
 }

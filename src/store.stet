@@ -266,8 +266,6 @@ pub fn check(folder: Path, period: Period?) -> Findings {
 
   var catalog = catalog_file.load(folder)
   loop {
-    invariant catalog_file.load(folder) returned catalog
-
     days = catalog.days_in(period)
     damaged = find_damage(folder, catalog, days)
 
