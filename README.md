@@ -22,6 +22,9 @@ flues read 2020-03-01 --flue north              # [FIRST [LAST]]
 flues limits --quota 50
 flues expire                                    # says that it's still over quota
 flues status
+flues check                                     # [FIRST [LAST]]
+cp -r data backup
+flues restore backup                            # nothing to restore
 flues release audit-17
 ```
 
@@ -36,17 +39,34 @@ UTC day is after tomorrow by the system's clock, held or not, unless that day ha
 |-|-|
 | 0 | Done. The change is confirmed, and survives a kill or a power cut. |
 | 1 | Refused: the day has expired or is after tomorrow, the hold is unknown, or `init` found files. The rest of an `add` is confirmed. |
-| 2 | A mistake in the arguments or the input. Nothing has changed. |
-| 3 | There's no store, a file is damaged, the catalog is out of date, or the disk failed. Nothing is confirmed, except the days that `expire` lists. |
+| 2 | A mistake in the arguments or the input, such as a backup that isn't a folder. Nothing has changed. |
+| 3 | There's no store, `read` or `check` found damage or `restore` left some, the catalog is damaged or out of date, or the disk failed. Nothing is confirmed, except the days that `expire` or `restore` lists as done. |
 | 4 | Expiry is done, but the store is still over quota. |
 | 101 | Standard output couldn't be written, as on a full disk, and standard error says so. This only takes the place of 0, so the change is confirmed. With any other message, 101 is a bug. |
 | 141 | Standard output was a closed pipe, as after `\| head`. The change is confirmed, and a refused reading or being over quota is still reported on standard error. |
 
 A command that was killed or exited with 3 has taken effect either fully or not at all, and it's
-safe to run again. NOTES.md has the smaller rules.
+safe to run again. For `restore`, that's true of each day. NOTES.md has the smaller rules.
+
+## Damage
+One wrong byte makes all the readings in its file unreadable.
+- `check` lists the damaged days, so run it before each backup. `hold` names those of its period.
+- `add` names a damaged day, leaves its file alone and puts the readings in a new one. `read` shows
+  those, names the day and exits with 3. A logger can send the unreadable ones again.
+- `restore FOLDER` mends each damaged day for which that backup has a good copy, and gives it one
+  file again. A copy is good if it gives just what the store's checksum confirms. A shorter one is
+  completed from the store's own file. The disk needs room for a second copy of the days to be
+  mended. If it fills, run `restore` again for the rest. Then make a new backup.
+
+You can also copy a good file back by hand. `read` then shows each reading once, but the day keeps
+its several files, and a reading that was sent again still counts twice in `status`. If the good
+copies of one day's files are in different backups, gather them in one folder and restore from that.
 
 ## The store's folder
 - `2020-03-01.day` has that day's readings, as lines of text. Don't edit it.
+- `2020-03-01.part1.day`, and so on, have the readings that came after damage. `restore` writes the
+  whole day under the next such name, and renames it once the catalog confirms it. After a crash in
+  between, the day is read from there until the next `restore` or `expire` renames it.
 - `catalog` has the limits, the holds, the expired days, and the confirmed length and checksum of
   each day's file. A command takes effect when it replaces this file. `add` writes its lines before
   that, and `expire` deletes its files after that, so there's nothing to repair on restart. What a
@@ -60,6 +80,9 @@ safe to run again. NOTES.md has the smaller rules.
 Back up the folder as a whole, while no command is writing, and restore it to an empty folder. Use
 real copies, since a command in a copy made of hard links can cut the original's files. A link that
 leads out of the folder isn't followed.
+
+Stores and backups from earlier versions work as they are. Once this version has changed a store,
+those versions call its catalog damaged.
 
 ### An older catalog
 If the catalog is from before the folder's last confirmed change, every command but `init` says
@@ -95,7 +118,9 @@ refused until its time comes.
 
 ## How sure it is
 **Proved,** of the catalog that any command saves, against the one that it loaded:
-- A kept day's confirmed length never shrinks. A hold stays until `release` is given its name.
+- No confirmed length of a kept day's files shrinks, except as `restore` joins them in a new file.
+- `restore` leaves the same days kept and expired, and the same holds.
+- A hold stays until `release` is given its name.
 - A held day is never expired. An expired day stays expired, and has no readings.
 - A day expires only by `expire`, and only if it had readings.
 - No day after tomorrow gets its first reading.
@@ -106,15 +131,19 @@ refused until its time comes.
 
 **Proved,** of the file operations that any command makes:
 - If it writes, it holds the folder's lock from before it loads the catalog until its last write.
-- A day's file is cut only where its confirmed part ends. It's deleted only by `expire`, after a
-  durable save of a catalog that doesn't keep that day. `expire` tries to delete every such file
-  that it finds, whatever goes wrong with the others.
+- `check` changes no file, and takes no lock.
+- A day's file is cut only where its confirmed part ends. It's deleted only by `expire` or
+  `restore`, after a durable save of a catalog that confirms none of it. Or it's replaced by a file
+  that has just been verified as the day's first in such a catalog. `expire` tries to delete every
+  unconfirmed file that it finds, whatever goes wrong with the others.
 - The saved catalog confirms more of a day just when those lines were added to its file and synced.
 - A save syncs the folder, replaces the catalog durably, and only then the stamp, with that
   catalog's hash. The catalog keeps its bytes, or else records the stamp that it follows.
-- `add` writes a line for each reading of its batch that the day doesn't have yet, and no other.
-  It refuses a reading just when its day has expired, or is after tomorrow and has no readings. It
-  writes nothing for that day.
+- `add` writes a line for each reading of its batch that isn't in those of the day's files that it
+  could verify, and no other. It refuses a reading just when its day has expired, or is after
+  tomorrow and has no readings. It writes nothing for that day.
+- `restore` confirms a day's new file only once it's synced. That has each line of the day's parts
+  once, and no other, and each part had the length and checksum that the catalog confirms.
 
 **Proved,** of what you're told:
 - A command that changes the store exits with 0 only after a durable save of the catalog. That has
@@ -122,27 +151,33 @@ refused until its time comes.
 - Unless `expire` fails with 3, it exits with 4 if the saved catalog is over quota, and otherwise
   with 0. Once it has saved, it warns just when it's over quota, and before it prints anything
   else, even if it then exits with 3. It exits with 3 if a deletion failed.
+- `check` passes only if every file of every kept day in its period was verified and parsed, by the
+  function that `read` loads a day with.
 
 **Where the proofs stop.** They're about one run, and say which calls it makes and in what order.
 They don't model the disk or a crash. They take it that a lock, a sync and an atomic save do their
-jobs, that each day, the catalog, the stamp and the reserve have different file names, and that
+jobs, that the day files, the catalog, the stamp and the reserve all have different names, and that
 nothing else edits the folder. They start from the parsed command line, readings and stamp, and from
 the day that a time is found to be in. They end at the code that `main` returns, which lost output
-can turn into 101 or 141. None says that a command succeeds.
+can turn into 101 or 141. None says that a command succeeds. A file is verified by its length and
+CRC-32, which catch accidents and not forgery.
 
 **Only tested:**
 - That the store really survives a kill, a power cut, a full or failing disk, and other commands at
   the same time. A simulation tries faults inside commands, on fixed and generated stores. The built
-  program is killed at random, and by strace at each write, cut, sync, rename and deletion of five
-  commands on one store. Without strace, that part is reported as skipped.
+  program is killed at random, and by strace at each write, cut, sync, rename and deletion of six
+  commands. Without strace, that part is reported as skipped.
 - That an older catalog never matches the stamp, and so is refused, and that no fault or other
   command causes that refusal. Also that a store with no stamp opens, and the rescue above.
 - That valid commands are accepted, and that the reserve keeps holds and expiry working.
-- What `read` and `status` show, the other messages and the other exit codes. Generated commands
-  are compared with a plain model of the store, and the rest have examples.
+- What `read`, `check` and `status` show, which copies `restore` finds good, the other messages and
+  the other exit codes. Generated commands, damage and backups are compared with a plain model of
+  the store, and the rest have examples.
+- That a damaged file stays untouched, and that a command beside `read` or `check` causes no false
+  alarm.
 - Parsing, refusing input that's cut short or a hold's name that's a date, finding a time's day,
   file names, and what happens when output is lost.
 
-**Checked on every run:** the checksum of the catalog, and of each day that's read or added to. A
-catalog that's loaded is also refused if it has a day that's both expired and kept, both expired and
-held, or kept with no readings.
+**Checked on every run:** the checksum of the catalog, and of each day that's read, checked, held,
+added to or restored. A catalog that's loaded is also refused if it has a day that's both expired
+and kept, both expired and held, or kept with no readings.
