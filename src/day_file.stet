@@ -196,7 +196,6 @@ fn new_lines(parts: [List<u8>], arrivals: [Reading]) -> Set<List<u8>> {
   var fresh = Set<List<u8>>()
   for reading in arrivals { fresh.put(reading.line().into_bytes()) }
   for confirmed in parts { remove_lines(edit fresh, confirmed) }
-
   fresh
 }
 
@@ -313,9 +312,11 @@ fn distinct_lines(parts: [List<u8>]) -> Set<List<u8>> {
 
   var lines = Set<List<u8>>()
   for confirmed in parts { put_lines(edit lines, confirmed) }
-
   lines
 }
+
+// All of the day's files can be read after all.
+pub data NotDamaged {}
 
 // Plans a new file that has each of the day's confirmed lines once. Returns none if one of its
 // parts is damaged and has no good copy.
@@ -340,13 +341,17 @@ pub fn plan_restoration(folder: Path, backup: Path, day: Day, kept: KeptDay) -> 
       and addition.extent.readings == joined.size
   }
 
-  var parts = List<List<u8>>()
+  var parts = List<List<u8>>(), is_damaged = false
   for at, extent in kept.parts {
-    found = part_from_store(folder, day, kept, at)
-      else part_from_backup(folder, backup, places_of(day, kept, at), extent)
-    parts.push(try found)
+    if part_from_store(folder, day, kept, at) is some(sound) {
+      parts.push(sound)
+    } else {
+      is_damaged = true
+      parts.push(try part_from_backup(folder, backup, places_of(day, kept, at), extent))
+    }
   }
 
+  if not is_damaged { fail NotDamaged {} }
   lines = distinct_lines(parts)
   if lines.is_empty() { return none }
   addition_to(DayFile { day, number: kept.next_number() }, Extent {}, lines)

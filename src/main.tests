@@ -897,7 +897,17 @@ fn check_interruption(before: Model, interrupted: Step, next: Step) -> Model {
   } else {
     // A write to standard error can fail too, and then that line is lost.
     expect (ended.exit_code, ended.stdout) == (normal_end.exit_code, normal_end.stdout)
-    expect ended.stderr.lines().all(line => normal_end.stderr.lines().has(line))
+
+    // A file that can't be read counts as damaged, so a hold names a day whose read has failed.
+    var warnings = copy normal_end.stderr
+    if interrupted is :hold(_, first, last) and ended.exit_code == 0 {
+      for day in first..=last {
+        if before.lines_of(day).is_empty() { continue }
+        warnings.add("flues: the file for 2027-01-0{day} is damaged\n")
+      }
+    }
+
+    expect ended.stderr.lines().all(line => warnings.lines().has(line))
     [finished]
   }
 
@@ -1392,5 +1402,14 @@ test "a day of several files can be read and checked while it grows or expires" 
     first = each("s check", Concurrent.read.arguments, Concurrent.add_late.arguments)
     second = each(Concurrent.add_other, Concurrent.expire).arguments
     check_concurrent(first, second, reads: all_views)
+  })
+}
+
+test "a read that fails once doesn't make restore rewrite a sound day" with scenarios {
+  with_store(roomy, () => {
+    _ = output_of("add", jan_1)
+    failing_call = each(0..60)
+    main_host().edit_disk((edit disk) => disk.failing_calls = [failing_call])
+    expect not flues("restore b").stdout.contains("2027-01-01")
   })
 }

@@ -316,15 +316,18 @@ pub spec fn has_restored(was: Catalog, day: Day, now: KeptDay) -> Bool {
   }
 }
 
-// Writes the day's new file, and records it in the catalog.
+// Writes the day's new file, and records it in the catalog. Returns none if it needs no repair.
 fn repair_day(
   folder: locking.LockedFolder,
   backup: Path,
   edit catalog: Catalog,
   day: Day,
-) -> Repair {
-  planned = day_file.plan_restoration(folder.path, backup, day, catalog.kept[day]) catch error {
-    return :read_failed(error)
+) -> Repair? {
+  planned = day_file.plan_restoration(folder.path, backup, day, catalog.kept[day]) catch e {
+    match e {
+      day_file.NotDamaged(_) => return none
+      io.Error(error) => return :read_failed(error)
+    }
   }
 
   addition = planned else return :no_good_copy
@@ -354,7 +357,7 @@ pub fn restore(folder: Path, backup: Path) -> Restoration {
       not _rest.has(done.file.day) and rules.confirmed_part(catalog, done.file) == done.extent
     }
 
-    repairs[day] = repair_day(locked, backup, edit catalog, day)
+    if repair_day(locked, backup, edit catalog, day) is some(repair) { repairs[day] = repair }
   }
 
   catalog_file.save(locked, catalog)
