@@ -1,13 +1,10 @@
 # Notes
 
 ## Open questions
-- **Should `add` log through a file that the disk fails to read?** The ticket counts an unreadable
-  file as damage, and also has a disk error fail the batch. `add` logs through a file that's wrong,
-  missing, forbidden or not a file. Any other error, such as an I/O error, fails the batch, though
-  `check`, `hold` and `restore` count it as damage.
-- **Should a backup serve if a crash left whole unconfirmed lines at the end of its copy,** where
-  the store has since confirmed others? It doesn't until those lines are taken off. Trying every
-  place to cut it would give a wrong file many chances to match a 32-bit checksum.
+- **Should `discard` take a held day?** The ticket doesn't mention holds, and rule 3 says that a
+  held day is never expired. So `discard` refuses one, even if it's damaged, until every hold that
+  covers it is released. To keep the rest of such a period safe, first hold the days on each side
+  under another name.
 
 ## Rules that must always hold
 1. A reading that was confirmed is still there, unchanged, until its day expires, whenever the
@@ -16,7 +13,7 @@
 3. A held day is never expired.
 4. A day that has expired stays gone. It shows no readings and takes none, even after a crash
    halfway through its deletion.
-5. Expiry takes the oldest days first, and only those that the age limit or the quota calls for.
+5. `expire` takes the oldest days first, and only those that the age limit or the quota calls for.
 6. If expiry leaves the store over quota, I'm told.
 7. I'm never shown a reading that nobody added, such as half of one or a damaged one.
 8. Putting back an older catalog alone never costs me a reading or a hold, and never reopens an
@@ -27,6 +24,8 @@
 12. Neither logging through damage nor restoring ever costs me a confirmed reading, or shows one
     that wasn't confirmed.
 13. No backup brings an expired day back.
+14. Discarding a day never costs me a reading of any other day.
+15. After a kill or a power cut in `discard`, the day is either as it was or gone for good.
 
 ## Other rules
 - Days end at UTC midnight, whatever offset a reading was written with.
@@ -59,6 +58,9 @@
   show a change just before it's confirmed.
 - A day is damaged if any of its files is. All the readings in that file are unreadable, and `read`
   shows those of the day's other files, names the day and exits with 3.
+- `add` logs through a file that's wrong, missing, forbidden or not a file. Any other error in
+  reading it, such as an I/O error, fails the batch, though `check`, `hold` and `restore` count that
+  as damage.
 - `add` names only the damaged days that its batch has readings for. A refused `hold` names none.
 - `check` leaves out a day that has expired, even while it runs, and says nothing of it.
 - A reading that was sent again after damage counts twice, in `status` and toward the quota, until
@@ -66,7 +68,8 @@
   its files and its count.
 - `restore` mends a day only if that one backup has a good copy of each of its damaged files, under
   the same name. A shorter copy's torn last line is ignored. A copy that can't be read is named on
-  standard error, and isn't a good one.
+  standard error, and isn't a good one. Nor is a copy good if it ends in whole unconfirmed lines
+  where the store has since confirmed others.
 - If `restore` can't write a day or clear away its old files, it does all the rest, says so on
   standard error and exits with 3. A day that it couldn't write gets no line on standard output.
   The next `restore` or `expire` clears away what's left.
@@ -78,5 +81,12 @@
   If that save fails, it exits with 3.
 - If `expire` can't delete or examine a day's file, it does all the rest, names that file and exits
   with 3. It still says which days expired, and whether the store is over quota.
+- `discard` answers for an expired day as expired, whatever the clock says. If it has several
+  reasons to refuse a day, it gives the first of these: it's today or later, it never had readings,
+  it's held.
+- A refused `discard` writes nothing, so like `status` it may go by a hold that was never confirmed.
+- `discard` clears away only its own day's files. If it can't delete one, it deletes the rest, names
+  that file, prints its two lines and exits with 3. The day has still expired.
+- `discard` tells of being over quota only in its size line.
 - `status` shows when the store is over quota, and still exits with 0. The quota never stops `add`.
 - In a size, K, M and G are powers of 1,024.
