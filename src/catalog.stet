@@ -79,6 +79,13 @@ pub table WhyClosed | message: Str {
   after_tomorrow    | "is after tomorrow"
 }
 
+// Why a day can't be discarded.
+pub table WhyNotDiscarded | message: Str {
+  not_over                | "is today or later, so readings are still arriving"
+  no_readings             | "never had readings"
+  held                    | "is held"
+}
+
 pub data AlreadyExpired { day: Day }
 pub data NoSuchHold {}
 
@@ -111,8 +118,8 @@ pub type Catalog {
     }
   }
 
-  // A day expires only by `expire`, and only if it had readings.
-  claim every method except [expire] {
+  // A day expires only by `expire` or `discard`, and only if it had readings.
+  claim every method except [expire, discard] {
     every day in @expired { (old @expired).has(day) }
   }
 
@@ -301,4 +308,16 @@ pub fn Catalog.expire(edit self, today: Day) -> List<Day> {
   }
 
   gone
+}
+
+// Expires one day, whatever the limits are. One that has gone already is never refused, even if the
+// clock has gone back.
+pub fn Catalog.discard(edit self, day: Day, today: Day) {
+  if @expired.has(day) { return }
+  if day >= today { fail WhyNotDiscarded.not_over }
+  if not @kept.has(day) { fail WhyNotDiscarded.no_readings }
+  if @is_held(day) { fail WhyNotDiscarded.held }
+
+  @kept.swap_remove(day)
+  @expired.add(day)
 }

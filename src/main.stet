@@ -3,7 +3,7 @@ import cli
 import file_trees
 import io
 import settings
-import ./catalog { AlreadyExpired, Catalog, Hold, KeptDay, Limits, NoSuchHold }
+import ./catalog { AlreadyExpired, Catalog, Hold, KeptDay, Limits, NoSuchHold, WhyNotDiscarded }
 import ./catalog_file { CatalogProblem }
 import ./day_file { DamagedDay }
 import ./days { Day, Period }
@@ -71,12 +71,14 @@ claim before catalog_file.save(_, now) {
   }
 }
 
-// A day expires only if the command is `expire`, and only if it had readings.
+// A day expires only if the command is `expire`, or `discard` of that day, and it had readings.
 claim before catalog_file.save(_, now) {
   every catalog_file.load(_) returned was {
     every day in now.expired {
       was.expired.has(day)
-        or (is_asked(:expire) and was.kept.get(day) is some(kept) and kept.has_readings())
+        or ((is_asked(:expire) or is_asked(:discard(day)))
+          and was.kept.get(day) is some(kept)
+          and kept.has_readings())
     }
   }
 }
@@ -136,7 +138,7 @@ claim before catalog_file.save(_, now) {
 
 claim never uses day_file.append except [store.add, store.restore]
 
-// Only expiry and restore delete a day's file, after saving a catalog that confirms none of it.
+// A day's file is deleted only after saving a catalog that confirms none of it.
 claim before day_file.delete(_, file) {
   last catalog_file.save(_, saved) returned _ and rules.confirmed_part(saved, file) is none
 }
@@ -149,7 +151,7 @@ claim before day_file.move_into_place(_, file, extent) {
     and kept.parts.first() == extent
 }
 
-claim never uses day_file.sweep except [store.expire, store.restore]
+claim never uses day_file.sweep except [store.expire, store.discard, store.restore]
 claim never uses day_file.delete except [day_file.sweep]
 
 spec fn is_asked(command: Command) -> Bool {
@@ -191,6 +193,7 @@ type Command =
   | hold(name: NewHoldName, first: Day, last: Day?)  // protect a day or a period from expiry
   | release(name: Name)  // remove the holds that have this name
   | expire  // delete the oldest days, as the limits require
+  | discard(day: Day)  // expire one past day now, damaged or sound, unless it's held
   | status  // show what the store has
   | check(first: Day?, last: Day?)  // look for damage in a day, a period or all days
   | restore(folder: cli.File)  // mend the damaged days from a backup of the store's folder
@@ -399,6 +402,12 @@ fn warn_of_leftover(error: io.Error) {
   prove every io.print_error(text) returned _ { text.size > 7 and text[7] == 'c' }
 }
 
+fn report_expiry(expiry: store.Expiry) {
+  for error in expiry.sweep_errors { warn_of_leftover(error) }
+  for day in expiry.days { Console.print("expired {day}") }
+  print_size(expiry.catalog)
+}
+
 fn expire(folder: Path) -> Outcome {
   // The warning is given just when the saved catalog is over quota, and before any other output.
   claim before Console.print(_) {
@@ -419,11 +428,18 @@ fn expire(folder: Path) -> Outcome {
     warn("still over quota by {counted(bytes, "byte")}: what's left is held, or from today on")
   }
 
-  for error in expiry.sweep_errors { warn_of_leftover(error) }
-  for day in expiry.days { Console.print("expired {day}") }
-  print_size(expiry.catalog)
+  report_expiry(expiry)
   if not expiry.sweep_errors.is_empty() { return :failed }
   if excess is none { :done } else { :over_quota }
+}
+
+fn discard(folder: Path, day: Day) -> Outcome {
+  expiry = store.discard(folder, day) catch WhyNotDiscarded(reason) {
+    return complain(:refused, "nothing was discarded: {day} {reason.message}")
+  }
+
+  report_expiry(expiry)
+  if expiry.sweep_errors.is_empty() { :done } else { :failed }
 }
 
 fn held_note(catalog: Catalog, day: Day) -> Text {
@@ -513,6 +529,7 @@ fn run(folder: Path, command: Command) -> Outcome {
     :hold(name, first, last) => place_hold(folder, Hold { name, period: period_of(first, last) })
     :release(name) => release(folder, name)
     :expire => expire(folder)
+    :discard(day) => discard(folder, day)
     :status => status(folder)
     :restore(backup) => restore(folder, backup.path())
     :check(first, last) => check(folder, first.map(day => period_of(day, last)))
@@ -529,6 +546,9 @@ spec fn is_confirmed(command: Command) -> Bool {
       and saved.holds.has(Hold { name, period: Period { first, last: last else first } })
     :release(name) => last catalog_file.save(_, saved) returned _
       and every hold in saved.holds { hold.name != name }
+    :discard(day) => last catalog_file.save(_, saved) returned _
+      and saved.expired.has(day)
+      and not saved.kept.has(day)
   }
 }
 

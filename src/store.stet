@@ -302,6 +302,16 @@ pub fn expire(folder: Path, today: Day) -> Expiry {
   Expiry { days, catalog, sweep_errors }
 }
 
+// Expires one day, in the same order of steps as `expire`. A refusal writes nothing.
+pub fn discard(folder: Path, day: Day) -> Expiry {
+  locked = locking.lock(folder)
+  var catalog = catalog_file.load(folder)
+  catalog.discard(day, Day.containing(Clock.now()))
+  catalog_file.save(locked, catalog)
+  sweep_errors = day_file.sweep(locked, catalog, :just(Set.of([day])))
+  Expiry { days: [day], catalog, sweep_errors }
+}
+
 // What became of a damaged day.
 pub type Repair = restored | no_good_copy | read_failed(io.Error) | write_failed(io.Error)
 
