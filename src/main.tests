@@ -670,6 +670,7 @@ fn run_step(step: Step) -> CommandResult {
     :release(inspector) => flues("release {inspector}")
     :set_limits(max_age, quota) => flues("limits --max-age {max_age} --quota {quota}")
     :expire_on(_) => flues("expire")
+    :discard(day) => flues("discard 2027-01-0{day}")
     :restore => flues("restore b")
   }
 }
@@ -920,6 +921,12 @@ fn check_interruption(before: Model, interrupted: Step, next: Step) -> Model {
     if model.apply(next) == next_ended and model.status() == status { return model }
   }
 
+  // But a refused discard writes nothing, so the cut may lose the unconfirmed hold that it saw.
+  if interrupted is :hold(_, _, _) and possible.size == 2 and next is :discard(_) {
+    is_refused = next_ended.exit_code == 1 and finished.apply(next) == next_ended
+    if is_refused and unchanged.status() == status { return unchanged }
+  }
+
   panic("after {next_ended}, no model has this status: {status}")
 }
 
@@ -950,6 +957,7 @@ test "a refusal that comes after a crash is still true after a power cut" with s
       (Step.expire_on(6), Step.add([(2, 1)])),
       (Step.expire_on(6), Step.hold(:bob, 2, 2)),
       (Step.release(:ann), Step.release(:ann)),
+      (Step.discard(2), Step.add([(2, 1)])),
     )
     _ = check_interruption(expected, interrupted, refused)
   })
@@ -993,6 +1001,7 @@ table Concurrent | arguments: Str {
   release        | "s release ann"
   limits         | "s limits --max-age 30"
   expire         | "s expire"
+  discard        | "s discard 2027-01-01"
   read           | "s read 2027-01-01"
 }
 
@@ -1401,7 +1410,7 @@ test "a day of several files can be read and checked while it grows or expires" 
     log_through_damage()
     if each(true, false) { write_file("s/2027-01-01.day", "{jan_1}{late_jan_1}") }
     first = each("s check", Concurrent.read.arguments, Concurrent.add_late.arguments)
-    second = each(Concurrent.add_other, Concurrent.expire).arguments
+    second = each(Concurrent.add_other, Concurrent.expire, Concurrent.discard).arguments
     check_concurrent(first, second, reads: all_views)
   })
 }
@@ -1540,5 +1549,17 @@ test "whatever fails, a day is either discarded or as it was" with scenarios {
     log_through_damage()
     _ = output_of("add", jan_2)
     check_all_or_nothing("s discard 2027-01-01", reads: all_views)
+  })
+}
+
+test "a discard after a command that broke off matches the model" with scenarios {
+  set_time_limit(120s)
+  with_store("--max-age 4 --quota 1M", () => {
+    var expected = Model { max_age: 4, quota: 1_048_576 }
+    for event in first_damage { check_event(edit expected, event) }
+
+    interrupted = each(Step.discard(1), Step.expire_on(6), Step.hold(:ann, 1, 1))
+    expected = check_interruption(expected, interrupted, :discard(1))
+    check_event(edit expected, :restore)
   })
 }

@@ -13,6 +13,7 @@ pub type Step =
   | release(Inspector)
   | set_limits(MaxAge, Quota)
   | expire_on(DayOfJanuary)
+  | discard(DayOfJanuary)
   | restore
 
 pub fn line(day: DayOfJanuary, hour: Hour) -> Text {
@@ -155,6 +156,7 @@ pub fn Model.apply(edit self, step: Step) -> CommandResult {
       CommandResult { stdout: @limits_text() }
     }
     :expire_on(today) => @expire(today)
+    :discard(day) => @discard(day)
     :restore => @restore()
   }
 }
@@ -239,6 +241,21 @@ fn Model.expire(edit self, today: Int) -> CommandResult {
   if @size() <= @quota { return CommandResult { stdout } }
   excess = some_of(@size() - @quota, "byte")
   complaint(4, "still over quota by {excess}: what's left is held, or from today on", stdout)
+}
+
+fn Model.discard(edit self, day: Int) -> CommandResult {
+  if not @gone.has(day) {
+    refusal = "nothing was discarded: {date(day)}"
+    if day >= @today {
+      return complaint(1, "{refusal} is today or later, so readings are still arriving")
+    }
+
+    if @files_of(day).is_empty() { return complaint(1, "{refusal} never had readings") }
+    if @is_held(day) { return complaint(1, "{refusal} is held") }
+    @expire_unless_held(day)
+  }
+
+  CommandResult { stdout: "expired {date(day)}\n{@size_text()}" }
 }
 
 fn Model.expire_unless_held(edit self, day: Int) {
