@@ -184,33 +184,35 @@ def kill_at_chosen_calls():
     kill_at_each_call(["limits", "--quota", "2M"])
 
 
-def kill_while_restoring():
-    """Wherever the kill lands, the day is restored or as it was, and a second run finishes."""
+def kill_on_damaged_day(arguments):
+    """Wherever the kill lands, the day is dealt with or as it was, and a second run finishes."""
     def damage_store():
         reset_store()
         shutil.copytree(STORE, "backup", dirs_exist_ok=True)
         (STORE / f"{HELD}.day").write_text("junk")
         output_of("add", input=line(HELD, 1) + line(HELD, 0))
+        if arguments[0] == "discard":
+            output_of("release", "audit")
 
     def views():
         return [(ran.returncode, ran.stdout) for ran in map(run, ["status", "read", "check"])]
 
     damage_store()
     before, files_before = views(), day_files()
-    output_of("restore", "backup")
+    output_of(*arguments)
     after, files_after = views(), day_files()
 
     effects = set()
     for call in CHANGING_CALLS:
         for number in itertools.count(1):
             damage_store()
-            if not is_killed_at(call, number, ["restore", "backup"]):
+            if not is_killed_at(call, number, arguments):
                 break
 
             now = views()
             effects.add(now == after)
             assert now == after or (now == before and files_before.items() <= day_files().items())
-            output_of("restore", "backup")
+            output_of(*arguments)
             assert (views(), day_files()) == (after, files_after), (call, number)
 
     assert effects == {False, True}
@@ -220,6 +222,7 @@ kill_at_random()
 if shutil.which("strace") and subprocess.run(["strace", "-o", os.devnull, "true"]).returncode == 0:
     kill_at_chosen_calls()
     kill_while_making_reserve()
-    kill_while_restoring()
+    kill_on_damaged_day(["restore", "backup"])
+    kill_on_damaged_day(["discard", HELD])
 else:
     pathlib.Path(os.environ["SKIP_FILE"]).write_text("the kills at chosen calls need strace")

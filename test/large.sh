@@ -33,6 +33,10 @@ cat years busy_day | "$PROGRAM" store add 2> /dev/null | grep -qx "added 778800 
 test "$(grep -c '^restored ' restored)" = 3651
 diff -r -x catalog -x reserve -x stamp store backup
 
+# The busy day is discarded from the copy, and all the others stay.
+"$PROGRAM" backup discard 2020-01-01 > /dev/null
+"$PROGRAM" backup read | cmp - years
+
 "$PROGRAM" store hold audit 2020-01-01 > /dev/null
 "$PROGRAM" store expire > expiry
 test "$(grep -c '^expired ' expiry)" = 3650

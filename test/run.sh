@@ -149,3 +149,43 @@ for make_impostor in mkdir "ln -s 2020-03-02.day" "ln -s nowhere" "ln -s ../olde
   expect_exit 0 restore backup
   cmp store/2020-03-02.day backup/2020-03-02.day
 done
+
+# A damaged day with no good copy is discarded.
+rm -r store
+expect_exit 0 init --max-age 36500 --quota 70
+expect_exit 0 add <<END
+2020-03-01T08:00:00Z north 182.5
+2020-03-02T08:00:00Z north 183.25
+2020-03-03T08:00:00Z north 180
+END
+printf '2020-03-02T08:00:00.000Z north 18' > store/2020-03-02.day
+expect_exit 0 add 2020-03-02T09:00:00Z south 171
+expect_text err damaged
+for _ in first again; do
+  expect_exit 0 discard 2020-03-02
+  expect_output "expired 2020-03-02" "size 72 bytes, over quota by 2"
+  test "$(echo store/*.day)" = "store/2020-03-01.day store/2020-03-03.day"
+  expect_exit 0 check
+  expect_output "checked 2 days, 0 damaged"
+done
+
+expect_exit 1 discard 2020-03-04
+test ! -s out
+expect_text err 2020-03-04
+expect_exit 1 add <<END
+2020-03-02T10:00:00Z north 181
+2020-03-04T08:00:00Z north 181
+END
+expect_output "added 1 reading"
+expect_text err expired
+
+# Whatever has taken its file's place goes too, but not the day that a link leads to.
+for make_impostor in mkdir "ln -s nowhere" "ln -s 2020-03-01.day" "ln store/2020-03-01.day"; do
+  $make_impostor store/2020-03-02.day
+  expect_exit 0 discard 2020-03-02
+  test "$(ls store | grep -c 2020-03-02)" = 0
+  expect_exit 0 check
+done
+
+"$PROGRAM" --help > out
+expect_text out discard
