@@ -433,7 +433,41 @@ fn expire(folder: Path) -> Outcome {
   if excess is none { :done } else { :over_quota }
 }
 
+spec fn is_discardable(day: Day) -> Bool {
+  last catalog_file.load(_) returned was
+    and last Clock.now() returned moment
+    and rules.may_discard(was, day, Day.containing(moment))
+}
+
 fn discard(folder: Path, day: Day) -> Outcome {
+  // It saves only if the day may be discarded, and refuses only if it may not.
+  claim before catalog_file.save(_, _) { is_discardable(day) }
+  claim if succeeds { (result is :refused) == not is_discardable(day) }
+
+  // A refusal changes nothing.
+  claim never uses files except [files.read, locking.lock, catalog_file.save, day_file.sweep]
+  claim if succeeds and result is :refused {
+    catalog_file.save never called and day_file.sweep never called
+  }
+
+  // No other day loses a reading, from the catalog or from its files.
+  claim before catalog_file.save(_, now) {
+    last catalog_file.load(_) returned was and rules.keeps_other_days(was, now, day)
+  }
+
+  claim before day_file.delete(_, file) { file.day == day }
+  claim day_file.open_at never called and day_file.move_into_place never called
+
+  // The day's files are swept, even if it had expired before.
+  claim catalog_file.save never returned _
+    or (last day_file.sweep(_, swept, scope) returned _
+      and scope.has(day)
+      and not swept.kept.has(day))
+
+  // It's done only once the day is gone for good, and no deletion has failed.
+  claim if succeeds and result is :done { is_confirmed(:discard(day)) }
+  claim day_file.delete never failed or (succeeds and result is :failed)
+
   expiry = store.discard(folder, day) catch WhyNotDiscarded(reason) {
     return complain(:refused, "nothing was discarded: {day} {reason.message}")
   }

@@ -43,7 +43,7 @@ pub spec fn begins_no_far_day(was: Catalog, now: Catalog, today: Day) -> Bool {
   every day, _ in now.kept { was.kept.has(day) or Int(day) - Int(today) <= 1 }
 }
 
-// Rule 5. Expiry takes the oldest days first, and just those that the limits call for.
+// Rule 5. `expire` takes the oldest days first, and just those that the limits call for.
 pub spec fn is_due_expiry(was: Catalog, now: Catalog, today: Day) -> Bool {
   oldest_allowed = Int(today) - was.limits.max_age_days
   room = was.limits.quota_bytes - total_bytes(now.kept)
@@ -65,6 +65,16 @@ pub spec fn is_due_expiry(was: Catalog, now: Catalog, today: Day) -> Bool {
         or Int(day) < oldest_allowed
         or bytes_of(kept) > room
     }
+}
+
+// `discard` takes a day that has expired already, or has readings and is over and unheld.
+pub spec fn may_discard(catalog: Catalog, day: Day, today: Day) -> Bool {
+  catalog.expired.has(day) or (catalog.kept.has(day) and may_go(day, today, catalog.holds))
+}
+
+// Rule 14. Every other day has just what it had.
+pub spec fn keeps_other_days(was: Catalog, now: Catalog, day: Day) -> Bool {
+  every other: Day { other == day or now.kept.get(other) == was.kept.get(other) }
 }
 
 pub spec fn is_over_quota(catalog: Catalog) -> Bool {
