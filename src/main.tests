@@ -1224,6 +1224,7 @@ test "a copy serves just if it and the rest of the store's file give what was co
       ("{jan_1}{late_jan_1}", true),
       ("{jan_1}2027-01-01T09:00:00.000Z s", true),
       ("{jan_1}{late_jan_1}2027-01-01T23:5", true),
+      ("{jan_1}{late_jan_1}2027-01-01T23:00:00.000Z north 1\n", false),
       ("{jan_1}2027-01-01T09:00:00.000Z ", false),
       ("{jan_1}", false),
       (all_of_jan_1.replace("181", "182"), false),
