@@ -26,11 +26,17 @@ flues check                                     # [FIRST [LAST]]
 cp -r data backup
 flues restore backup                            # nothing to restore
 flues release audit-17
+flues discard 2020-03-01                        # expired 2020-03-01
 ```
 
-Only `expire` deletes days, so run it daily. It goes by the system's clock. `--max-age 30` keeps
-today and the 30 days before it, in UTC. The quota then takes the oldest unheld days before today,
-until the day files fit.
+Only `expire` applies the limits, so run it daily. It goes by the system's clock. `--max-age 30`
+keeps today and the 30 days before it, in UTC. The quota then takes the oldest unheld days before
+today, until the day files fit.
+
+`discard DAY` expires that one day now, damaged or sound, and deletes all its files. No `restore`
+brings it back. It prints the day and the store's size, and exits with 0 even if that's over quota.
+A day that has already expired gets the same answer. It refuses today and later days, a day that
+never had readings, and a held day, whose holds you have to release first.
 
 Each line given to `add` has to end with a line feed, even the last. `add` refuses a reading whose
 UTC day is after tomorrow by the system's clock, held or not, unless that day has readings already.
@@ -38,12 +44,12 @@ UTC day is after tomorrow by the system's clock, held or not, unless that day ha
 | Exit code | Meaning |
 |-|-|
 | 0 | Done. The change is confirmed, and survives a kill or a power cut. |
-| 1 | Refused: the day has expired or is after tomorrow, the hold is unknown, or `init` found files. The rest of an `add` is confirmed. |
+| 1 | Refused: the day has expired or is after tomorrow, the hold is unknown, the day can't be discarded, or `init` found files. The rest of an `add` is confirmed. |
 | 2 | A mistake in the arguments or the input, such as a backup that isn't a folder. Nothing has changed. |
-| 3 | There's no store, `read` or `check` found damage or `restore` left some, the catalog is damaged or out of date, or the disk failed. Nothing is confirmed, except the days that `expire` or `restore` lists as done. |
-| 4 | Expiry is done, but the store is still over quota. |
+| 3 | There's no store, `read` or `check` found damage or `restore` left some, the catalog is damaged or out of date, or the disk failed. Nothing is confirmed, except the days that `expire`, `discard` or `restore` lists as done. |
+| 4 | `expire` is done, but the store is still over quota. |
 | 101 | Standard output couldn't be written, as on a full disk, and standard error says so. This only takes the place of 0, so the change is confirmed. With any other message, 101 is a bug. |
-| 141 | Standard output was a closed pipe, as after `\| head`. The change is confirmed, and a refused reading or being over quota is still reported on standard error. |
+| 141 | Standard output was a closed pipe, as after `\| head`. The change is confirmed, and a refused reading, or being over quota after `expire`, is still reported on standard error. |
 
 A command that was killed or exited with 3 has taken effect either fully or not at all, and it's
 safe to run again. For `restore`, that's true of each day. NOTES.md has the smaller rules.
@@ -57,6 +63,8 @@ One wrong byte makes all the readings in its file unreadable.
   file again. A copy is good if it gives just what the store's checksum confirms. A shorter one is
   completed from the store's own file. The disk needs room for a second copy of the days to be
   mended. If it fills, run `restore` again for the rest. Then make a new backup.
+- `discard DAY` gives up a day that has no good copy, so that `check` passes again. The day's
+  readable readings go too.
 
 You can also copy a good file back by hand. `read` then shows each reading once, but the day keeps
 its several files, and a reading that was sent again still counts twice in `status`. If the good
@@ -69,8 +77,8 @@ copies of one day's files are in different backups, gather them in one folder an
   between, the day is read from there until the next `restore` or `expire` renames it.
 - `catalog` has the limits, the holds, the expired days, and the confirmed length and checksum of
   each day's file. A command takes effect when it replaces this file. `add` writes its lines before
-  that, and `expire` deletes its files after that, so there's nothing to repair on restart. What a
-  crash leaves behind is ignored, and the next `expire` deletes it.
+  that, and `expire` and `discard` delete their files after that, so there's nothing to repair on
+  restart. What a crash leaves behind is ignored, and the next `expire` deletes it.
 - `stamp` has the SHA-256 of the last catalog that was confirmed. If it's damaged, every command
   stops, and says so or else that the catalog is out of date. Delete it only if you're sure that the
   catalog is the newest.
@@ -122,7 +130,8 @@ refused until its time comes.
 - `restore` leaves the same days kept and expired, and the same holds.
 - A hold stays until `release` is given its name.
 - A held day is never expired. An expired day stays expired, and has no readings.
-- A day expires only by `expire`, and only if it had readings.
+- A day expires only by `expire` or by `discard` of that day, and only if it had readings.
+- `discard` expires neither today nor a later day, and leaves every other day just as it was.
 - No day after tomorrow gets its first reading.
 - `expire` leaves held days, today and later days alone. It takes the oldest of the others first,
   until both limits are met, and stops as soon as it can. Only `limits` changes the limits.
@@ -132,10 +141,12 @@ refused until its time comes.
 **Proved,** of the file operations that any command makes:
 - If it writes, it holds the folder's lock from before it loads the catalog until its last write.
 - `check` changes no file, and takes no lock.
-- A day's file is cut only where its confirmed part ends. It's deleted only by `expire` or
-  `restore`, after a durable save of a catalog that confirms none of it. Or it's replaced by a file
-  that has just been verified as the day's first in such a catalog. `expire` tries to delete every
-  unconfirmed file that it finds, whatever goes wrong with the others.
+- A day's file is cut only where its confirmed part ends. It's deleted only by `expire`, `discard`
+  or `restore`, after a durable save of a catalog that confirms none of it. Or it's replaced by a
+  file that has just been verified as the day's first in such a catalog. `expire` tries to delete
+  every unconfirmed file that it finds, whatever goes wrong with the others.
+- Once it has saved, `discard` tries to delete each file of its day that it finds. It deletes, cuts
+  and renames no other day's. If it refuses, it changes no file.
 - The saved catalog confirms more of a day just when those lines were added to its file and synced.
 - A save syncs the folder, replaces the catalog durably, and only then the stamp, with that
   catalog's hash. The catalog keeps its bytes, or else records the stamp that it follows.
@@ -148,6 +159,9 @@ refused until its time comes.
 **Proved,** of what you're told:
 - A command that changes the store exits with 0 only after a durable save of the catalog. That has
   the hold that was asked for, or has none of the released name. For `add`, no reading was refused.
+  For `discard`, the day has expired, and no deletion failed.
+- Unless it fails, `discard` refuses just a day that hasn't expired, and is held, is today or later,
+  or has no readings.
 - Unless `expire` fails with 3, it exits with 4 if the saved catalog is over quota, and otherwise
   with 0. Once it has saved, it warns just when it's over quota, and before it prints anything
   else, even if it then exits with 3. It exits with 3 if a deletion failed.
@@ -165,7 +179,7 @@ CRC-32, which catch accidents and not forgery.
 **Only tested:**
 - That the store really survives a kill, a power cut, a full or failing disk, and other commands at
   the same time. A simulation tries faults inside commands, on fixed and generated stores. The built
-  program is killed at random, and by strace at each write, cut, sync, rename and deletion of six
+  program is killed at random, and by strace at each write, cut, sync, rename and deletion of seven
   commands. Without strace, that part is reported as skipped.
 - That an older catalog never matches the stamp, and so is refused, and that no fault or other
   command causes that refusal. Also that a store with no stamp opens, and the rescue above.
