@@ -125,8 +125,9 @@ stored none of that day, so add a copy of the file without that line. A day afte
 refused until its time comes.
 
 ## How sure it is
-**Proved,** of the catalog that any command saves, against the one that it loaded:
-- No confirmed length of a kept day's files shrinks, except as `restore` joins them in a new file.
+**Proved,** of how any command changes the catalog:
+- Until a day expires, the confirmed part of each of its files never gets shorter, unless `restore`
+  joins them in a new file.
 - `restore` leaves the same days kept and expired, and the same holds.
 - A hold stays until `release` is given its name.
 - A held day is never expired. An expired day stays expired, and has no readings.
@@ -136,23 +137,22 @@ refused until its time comes.
 - `expire` leaves held days, today and later days alone. It takes the oldest of the others first,
   until both limits are met, and stops as soon as it can. Only `limits` changes the limits.
 - A catalog's bytes read back as the same catalog, and loading never makes one up.
-- If there's a stamp, a catalog loads only if it has that hash, or records that it follows it.
+- If there's a stamp, a catalog loads only if it's the stamped one, or is marked as coming next.
 
 **Proved,** of the file operations that any command makes:
 - If it writes, it holds the folder's lock from before it loads the catalog until its last write.
 - `check` changes no file, and takes no lock.
-- A day's file is cut only where its confirmed part ends. It's deleted only by `expire`, `discard`
-  or `restore`, after a durable save of a catalog that confirms none of it. Or it's replaced by a
-  file that has just been verified as the day's first in such a catalog. `expire` tries to delete
-  every unconfirmed file that it finds, whatever goes wrong with the others.
+- A day's file is cut only where its confirmed part ends.
+- Only `expire`, `discard` and `restore` delete a day's file, and only after saving the catalog.
+  Either that confirms none of the file, or the day's verified, restored file is taking its place.
+- `expire` tries to delete every unconfirmed day file that it finds, whatever goes wrong with others.
 - Once it has saved, `discard` tries to delete each file of its day that it finds. It deletes, cuts
   and renames no other day's. If it refuses, it changes no file.
 - The saved catalog confirms more of a day just when those lines were added to its file and synced.
-- A save syncs the folder, replaces the catalog durably, and only then the stamp, with that
-  catalog's hash. The catalog keeps its bytes, or else records the stamp that it follows.
-- `add` writes a line for each reading of its batch that isn't in those of the day's files that it
-  could verify, and no other. It refuses a reading just when its day has expired, or is after
-  tomorrow and has no readings. It writes nothing for that day.
+- A save puts the catalog safely on the disk first, and only then its stamp.
+- `add` refuses a reading just when its day has expired, or is after tomorrow and has no readings.
+  It writes one line for each other reading, unless an undamaged file has that line already, and
+  no other lines. That the line has the reading's exact time, flue and temperature is only tested.
 - `restore` confirms a day's new file only once it's synced. That has each line of the day's parts
   once, and no other, and each part had the length and checksum that the catalog confirms.
 
@@ -160,20 +160,24 @@ refused until its time comes.
 - A command that changes the store exits with 0 only after a durable save of the catalog. That has
   the hold that was asked for, or has none of the released name. For `add`, no reading was refused.
   For `discard`, the day has expired, and no deletion failed.
-- Unless it fails, `discard` refuses just a day that hasn't expired, and is held, is today or later,
-  or has no readings.
+- `discard` never refuses a day that has already expired. Unless it fails, it refuses any other just
+  when that day is held, is today or later, or has no readings.
 - Unless `expire` fails with 3, it exits with 4 if the saved catalog is over quota, and otherwise
-  with 0. Once it has saved, it warns just when it's over quota, and before it prints anything
-  else, even if it then exits with 3. It exits with 3 if a deletion failed.
-- `check` passes only if every file of every kept day in its period was verified and parsed, by the
-  function that `read` loads a day with.
+  with 0. It exits with 3 if a deletion failed.
+- Once `expire` has saved both the catalog and the stamp, it warns just when the store is over quota,
+  even if it then exits with 3. The warning comes before anything on standard output.
+- `check` finds a period sound only if every file of its kept days was verified and parsed. It's only
+  tested that this is the period you typed, that the exit code says what was found, and that `read`
+  then shows those days in full.
 
 **Where the proofs stop.** They're about one run, and say which calls it makes and in what order.
 They don't model the disk or a crash. They take it that a lock, a sync and an atomic save do their
-jobs, that the day files, the catalog, the stamp and the reserve all have different names, and that
+jobs, that the store's files all have different names and aren't links to each other, and that
 nothing else edits the folder. They start from the parsed command line, readings and stamp, and from
-the day that a time is found to be in. They end at the code that `main` returns, which lost output
-can turn into 101 or 141. None says that a command succeeds. A file is verified by its length and
+the day that a time or a file's name is found to belong to. They end at the exit code, which lost
+output can turn into 101 or 141. With `-h` or `--help`, even in place of a name, a command only
+prints its help and exits with 0. No proof says that a command succeeds. The quota goes by the
+confirmed bytes in the catalog, so the folder can be larger. A file is verified by its length and
 CRC-32, which catch accidents and not forgery.
 
 **Only tested:**
@@ -190,7 +194,7 @@ CRC-32, which catch accidents and not forgery.
 - That a damaged file stays untouched, and that a command beside `read` or `check` causes no false
   alarm.
 - Parsing, refusing input that's cut short or a hold's name that's a date, finding a time's day,
-  file names, and what happens when output is lost.
+  telling which day a file belongs to, and what happens when output is lost.
 
 **Checked on every run:** the checksum of the catalog, and of each day that's read, checked, held,
 added to or restored. A catalog that's loaded is also refused if it has a day that's both expired
