@@ -1,10 +1,7 @@
 # Notes
 
 ## Open questions
-- **Should `discard` take a held day?** The ticket doesn't mention holds, and rule 3 says that a
-  held day is never expired. So `discard` refuses one, even if it's damaged, until every hold that
-  covers it is released. To keep the rest of such a period safe, first hold the days on each side
-  under another name.
+None.
 
 ## Rules that must always hold
 1. A reading that was confirmed is still there, unchanged, until its day expires, whenever the
@@ -84,6 +81,8 @@
 - `discard` answers for an expired day as expired, whatever the clock says. If it has several
   reasons to refuse a day, it gives the first of these: it's today or later, it never had readings,
   it's held.
+- `discard` refuses a held day, even a damaged one, until every hold that covers it is released. To
+  keep the rest of such a period safe, first hold the days on each side under another name.
 - A refused `discard` writes nothing, so like `status` it may go by a hold that was never confirmed.
 - `discard` clears away only its own day's files. If it can't delete one, it deletes the rest, names
   that file, prints its two lines and exits with 3. The day has still expired.
