@@ -1074,6 +1074,25 @@ test "a hold names the damaged days of its period, and holds them" with scenario
   })
 }
 
+test "check and hold say why they couldn't open a sound file" with scenarios {
+  with_store(roomy, () => {
+    _ = output_of("add", jan_1)
+    deny("s/2027-01-01.day")
+
+    reason = "s/2027-01-01.day: access is denied"
+    expect flues("check") == complaint(
+      3,
+      reason,
+      stdout: "damaged 2027-01-01: 1 reading unreadable\nchecked 1 day, 1 damaged\n",
+    )
+    expect with_closed_output("check") == complaint(141, reason)
+    expect flues("hold audit 2027-01-01") == CommandResult {
+      stdout: "held 2027-01-01 for audit\n",
+      stderr: "flues: {jan_1_is_damaged}\nflues: {reason}\n",
+    }
+  })
+}
+
 test "a command beside check causes no false alarm" with scenarios {
   with_store("--max-age 3 --quota 1M", () => {
     _ = output_of("add", "{jan_1}{jan_2}{jan_3}")
