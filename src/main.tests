@@ -1093,6 +1093,43 @@ test "check and hold say why they couldn't open a sound file" with scenarios {
   })
 }
 
+test "whichever call fails, no command calls a sound day damaged without saying why"
+    with scenarios {
+  with_store(roomy, () => {
+    log_through_damage()
+    write_file("s/2027-01-01.day", "{jan_1}{late_jan_1}")
+    command = each("check", "hold audit 2027-01-01", "read", "add {jan_1.trim()}")
+    failing_call = each(0..60)
+    main_host().edit_disk((edit disk) => disk.failing_calls = [failing_call])
+
+    ran = flues(command)
+    if "{ran.stdout}{ran.stderr}".replace("0 damaged", "").contains("damaged") {
+      expect files_of("2027").count(path => ran.stderr.contains("flues: {path}: ")) == 1
+    }
+  })
+}
+
+// The lines in which `read` names a file that the system won't let it read.
+fn read_errors() -> Text {
+  errors = flues("read").stderr.lines().filter(line => line.starts_with("flues: s/"))
+  errors.map(line => "{line}\n").join("")
+}
+
+test "whatever befalls the files, check and hold give each reason that read does" (harms: [Harm; 3])
+    with scenarios {
+  with_store(roomy, () => {
+    log_through_damage()
+    write_file("s/2027-01-01.day", "{jan_1}{late_jan_1}")
+    _ = output_of("add", jan_2)
+    for at, path in files_of("2027") { do_harm(harms[at], path) }
+
+    expect flues("check").stderr == read_errors()
+    warnings = flues("hold audit 2027-01-01 2027-01-02").stderr
+    expect warnings.lines().filter(line => not line.ends_with("is damaged"))
+      == read_errors().lines()
+  })
+}
+
 test "a command beside check causes no false alarm" with scenarios {
   with_store("--max-age 3 --quota 1M", () => {
     _ = output_of("add", "{jan_1}{jan_2}{jan_3}")
