@@ -57,6 +57,8 @@ safe to run again. For `restore`, that's true of each day. NOTES.md has the smal
 ## Damage
 One wrong byte makes all the readings in its file unreadable.
 - `check` lists the damaged days, so run it before each backup. `hold` names those of its period.
+  If the system won't let them open or read a file, they also give its name and the reason on
+  standard error, as `read` does.
 - `add` names a damaged day, leaves its file alone and puts the readings in a new one. `read` shows
   those, names the day and exits with 3. A logger can send the unreadable ones again.
 - `restore FOLDER` mends each damaged day for which that backup has a good copy, and gives it one
@@ -64,7 +66,9 @@ One wrong byte makes all the readings in its file unreadable.
   completed from the store's own file. The disk needs room for a second copy of the days to be
   mended. If it fills, run `restore` again for the rest. Then make a new backup.
 - `discard DAY` gives up a day that has no good copy, so that `check` passes again. The day's
-  readable readings go too.
+  readable readings go too. **First rule out a file that just couldn't be read.** If `check` gives a
+  reason on standard error, such as denied access or an I/O error, the file may be sound. Put that
+  right, and run `check` again.
 
 You can also copy a good file back by hand. `read` then shows each reading once, but the day keeps
 its several files, and a reading that was sent again still counts twice in `status`. If the good

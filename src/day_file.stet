@@ -104,8 +104,24 @@ fn parse(day: Day, lines: [u8]) -> List<Reading> {
   parsed
 }
 
+// Why a file gave no readings. One that the system won't let us open or read may still be sound.
+pub type Problem = wrong(DamagedDay) | read_failed(io.Error)
+
+pub Problem is Shown {
+  fn text(self) -> Text {
+    match self {
+      :wrong(damage) => "{damage}"
+      :read_failed(error) => error.unquoted()
+    }
+  }
+}
+
 // The readings of a day's sound files, how many the others have, and what's wrong with those.
-pub data Contents { readings: List<Reading> = [], unreadable: Int = 0, problems: List<Text> = [] }
+pub data Contents {
+  readings: List<Reading> = [],
+  unreadable: Int = 0,
+  problems: List<Problem> = [],
+}
 
 pub fn Contents.is_damaged(self) -> Bool { not @problems.is_empty() }
 
@@ -121,8 +137,8 @@ pub fn load(folder: Path, day: Day, kept: KeptDay) -> Contents {
     parsed = parse(day, read_part(folder, day, kept, at).lines) catch e {
       contents.unreadable += extent.readings
       contents.problems.push_unique(match e {
-        DamagedDay(damage) => "{damage}"
-        io.Error(error) => error.unquoted()
+        DamagedDay(damage) => :wrong(damage)
+        io.Error(error) => :read_failed(error)
       })
 
       continue

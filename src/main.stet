@@ -361,7 +361,7 @@ fn print_readings(folder: Path, period: Period?, filter: ReadFilter) -> Outcome 
     }
 
     if contents.is_damaged() { has_damage = true }
-    for problem in contents.problems { warn(problem) }
+    for problem in contents.problems { warn("{problem}") }
     for reading in contents.readings {
       if filter.flue is none or filter.flue == reading.flue { Console.print(reading.line()) }
     }
@@ -370,12 +370,22 @@ fn print_readings(folder: Path, period: Period?, filter: ReadFilter) -> Outcome 
   if has_damage { :failed } else if has_expired { :refused } else { :done }
 }
 
+fn warn_of_failed_reads(damage: store.Damage) {
+  for problem in damage.problems {
+    if problem is :read_failed(_) { warn("{problem}") }
+  }
+}
+
 fn place_hold(folder: Path, hold: Hold) -> Outcome {
   damaged = store.place_hold(folder, hold) catch AlreadyExpired(gone) {
     return complain(:refused, "nothing was held: {gone.day} has expired")
   }
 
-  for day, _ in damaged { warn("{DamagedDay { day }}") }
+  for day, damage in damaged {
+    warn("{DamagedDay { day }}")
+    warn_of_failed_reads(damage)
+  }
+
   Console.print("held {hold.period} for {hold.name}")
   :done
 }
@@ -506,9 +516,12 @@ fn check(folder: Path, period: Period?) -> Outcome {
   }
 
   found = store.check(folder, period)
-  for day, unreadable in found.damaged {
+
+  // The warnings come first, since printing to a closed pipe ends the program.
+  for _, damage in found.damaged { warn_of_failed_reads(damage) }
+  for day, damage in found.damaged {
     note = held_note(found.catalog, day)
-    Console.print("damaged {day}: {counted(unreadable, "reading")} unreadable{note}")
+    Console.print("damaged {day}: {counted(damage.unreadable, "reading")} unreadable{note}")
   }
 
   Console.print("checked {counted(found.checked, "day")}, {found.damaged.size} damaged")

@@ -900,16 +900,21 @@ fn check_interruption(before: Model, interrupted: Step, next: Step) -> Model {
     // A write to standard error can fail too, and then that line is lost.
     expect (ended.exit_code, ended.stdout) == (normal_end.exit_code, normal_end.stdout)
 
-    // A file that can't be read counts as damaged, so a hold names a day whose read has failed.
-    var warnings = copy normal_end.stderr
+    // A file that can't be read counts as damaged, so a hold names a day whose read has failed,
+    // and gives that file with the system's reason.
+    var warnings = copy normal_end.stderr, held_files = List<Text>()
     if interrupted is :hold(_, first, last) and ended.exit_code == 0 {
       for day in first..=last {
         if before.lines_of(day).is_empty() { continue }
         warnings.add("flues: the file for 2027-01-0{day} is damaged\n")
+        held_files.append(files_of("2027-01-0{day}"))
       }
     }
 
-    expect ended.stderr.lines().all(line => warnings.lines().has(line))
+    expect ended.stderr.lines().all(line => {
+      warnings.lines().has(line) or held_files.any(path => line.starts_with("flues: {path}: "))
+    })
+
     [finished]
   }
 
@@ -1052,6 +1057,7 @@ test "check lists the damaged days of its period, and changes nothing" with scen
         checked 3 days, 2 damaged
 
         """,
+      stderr: read_errors(),
     }
 
     expect flues("check 2027-01-02 2027-01-09").stdout.ends_with("checked 2 days, 1 damaged\n")
@@ -1068,8 +1074,11 @@ test "a hold names the damaged days of its period, and holds them" with scenario
     _ = output_of("add", "{jan_1}{jan_2}{jan_3}")
     do_harm(each(Harm.all[1..]), "s/2027-01-01.day")
     do_harm(:edited, "s/2027-01-03.day")
-    expect flues("hold audit 2027-01-01 2027-01-02")
-      == complaint(0, jan_1_is_damaged, stdout: "held 2027-01-01 to 2027-01-02 for audit\n")
+    expect flues("hold audit 2027-01-01 2027-01-02") == CommandResult {
+      stdout: "held 2027-01-01 to 2027-01-02 for audit\n",
+      stderr: "flues: {jan_1_is_damaged}\n{read_errors()}",
+    }
+
     expect output_of("status").contains("day 2027-01-01: 1 reading, 35 bytes, held\n")
   })
 }

@@ -36,14 +36,17 @@ pub fn set_limits(folder: Path, max_age_days: Size?, quota_bytes: Size?) -> Limi
   changed.limits
 }
 
+// How many of a day's readings can't be read, and why.
+pub data Damage { unreadable: Int, problems: List<day_file.Problem> }
+
 // Returns the damage in the hold's period.
-pub fn place_hold(folder: Path, hold: Hold) -> Map<Day, Int> {
+pub fn place_hold(folder: Path, hold: Hold) -> Map<Day, Damage> {
   // A hold is confirmed only once a catalog that has it is durable.
   claim if succeeds {
     last catalog_file.save(_, saved) returned _ and saved.holds.has(hold)
   }
 
-  var damaged = Map<Day, Int>()
+  var damaged = Map<Day, Damage>()
   _ = change_catalog(folder, (edit catalog) => {
     catalog.place_hold(hold)
     damaged = find_damage(folder, catalog, catalog.days_in(hold.period))
@@ -242,23 +245,25 @@ pub spec fn has_passed(catalog: Catalog, period: Period?) -> Bool {
   }
 }
 
-// Returns how many readings are unreadable in each of these kept days that's damaged. It loads them
-// just as `read` does, so that the two can't disagree.
-fn find_damage(folder: Path, catalog: Catalog, days: [Day]) -> Map<Day, Int> {
+// Returns the damage in these kept days. It loads them just as `read` does, so that the two can't
+// disagree.
+fn find_damage(folder: Path, catalog: Catalog, days: [Day]) -> Map<Day, Damage> {
   claim every day in days {
     result.has(day) or has_loaded_in_full(day, catalog.kept.get(day))
   }
 
-  var damaged = Map<Day, Int>()
+  var damaged = Map<Day, Damage>()
   for day in days {
     contents = day_file.load(folder, day, catalog.kept[day])
-    if contents.is_damaged() { damaged[day] = contents.unreadable }
+    if contents.is_damaged() {
+      damaged[day] = Damage { unreadable: contents.unreadable, problems: contents.problems }
+    }
   }
 
   damaged
 }
 
-pub data Findings { catalog: Catalog, checked: Size, damaged: Map<Day, Int> }
+pub data Findings { catalog: Catalog, checked: Size, damaged: Map<Day, Damage> }
 
 pub fn check(folder: Path, period: Period?) -> Findings {
   claim if succeeds { catalog_file.load(folder) returned result.catalog }
