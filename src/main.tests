@@ -1310,6 +1310,16 @@ test "a copy serves just if it and the rest of the store's file give what was co
   })
 }
 
+test "a backup serves though its torn last line reaches the day's confirmed end" with scenarios {
+  with_store(roomy, () => {
+    _ = output_of("add", "{jan_1}{last_jan_1}")
+    write_file("s/2027-01-01.day", "{jan_1.replace("181", "131")}{last_jan_1}")
+    write_file("b/2027-01-01.day", "{jan_1}2027-01-01T09:00:00.000Z north 182.")
+    expect output_of("restore b") == jan_1_restored
+    expect output_of("read") == "{jan_1}{last_jan_1}"
+  })
+}
+
 test "restore needs a folder, and goes on past a copy that it can't read" with scenarios {
   with_store(roomy, () => {
     _ = output_of("add", "{jan_1}{jan_2}")
