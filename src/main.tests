@@ -1320,6 +1320,37 @@ test "a backup serves though its torn last line reaches the day's confirmed end"
   })
 }
 
+test "wherever a killed add tore a line, the copy serves just as it does without that line"
+    with scenarios {
+  with_store(roomy, () => {
+    _ = output_of("add", "{jan_1}{late_jan_1}")
+
+    // The copy is of the day's first file, or of a later one.
+    name = each("2027-01-01.day", "2027-01-01.part1.day")
+    if name.contains("part") {
+      do_harm(:edited, "s/2027-01-01.day")
+      _ = add_through_damage("{last_jan_1}{late_jan_1}")
+      write_file("s/2027-01-01.day", "{jan_1}{late_jan_1}")
+      write_file("b/2027-01-01.day", "{jan_1}{late_jan_1}")
+    }
+
+    confirmed = output_of("read")
+    sound = read_file("s/{name}") else panic("it has readings")
+    write_file("s/{name}", "#{sound[1..]}")
+
+    unconfirmed = "2027-01-01T11:00:00.000Z north-east 182.25\n"
+    piece = unconfirmed[..each(0..=unconfirmed.size)]
+    write_file("b/{name}", "{sound[..jan_1.size]}{piece}")
+    if piece.ends_with("\n") {
+      expect flues("restore b")
+        == CommandResult { exit_code: 3, stdout: "no good copy of 2027-01-01\n" }
+    } else {
+      expect output_of("restore b") == jan_1_restored
+      expect output_of("read") == confirmed
+    }
+  })
+}
+
 test "restore needs a folder, and goes on past a copy that it can't read" with scenarios {
   with_store(roomy, () => {
     _ = output_of("add", "{jan_1}{jan_2}")
