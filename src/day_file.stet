@@ -282,23 +282,56 @@ fn completed(start: [u8], folder: Path, file: DayFile, extent: Extent) -> List<u
   lines
 }
 
+// A way to read a backup as a copy of one part. A copy may end in a torn line, which a crash left
+// and the store has since written over.
+type Source = as_it_is(DayFile) | whole_lines(DayFile)
+
+// Returns at most this many bytes of the copy, or none if the backup has no such copy.
+fn copy_start(backup: Path, source: Source, max_bytes: Size) -> List<u8>? {
+  match source {
+    :as_it_is(file) => {
+      opened = try open_if_present(backup, file)
+      opened.read_exact(0, min(opened.size(), max_bytes))
+    }
+    :whole_lines(file) => {
+      var lines = (try open_if_present(backup, file)).read_all()
+      lines.truncate(min((try lines.find_last('\n')) + 1, max_bytes))
+      lines
+    }
+  }
+}
+
+fn part_from_copy(
+  folder: Path,
+  backup: Path,
+  source: Source,
+  places: [DayFile],
+  extent: Extent,
+) -> List<u8>? {
+  start = try copy_start(backup, source, extent.bytes)
+  for file in places {
+    if completed(start, folder, file, extent) is some(lines) { return lines }
+  }
+
+  none
+}
+
+// A copy that can't be read or completed doesn't stop another from serving. If none serves, this
+// fails with the first such error.
 fn part_from_backup(folder: Path, backup: Path, places: [DayFile], extent: Extent) -> List<u8>? {
   claim if succeeds and result is some(lines) { is_confirmed_by(lines, extent) }
 
-  for copied in places {
-    opened = open_if_present(backup, copied) else continue
-    start = opened.read_exact(0, min(opened.size(), extent.bytes)) else continue
-
-    // An older copy may end in half a line, which a crash left and the store has written over.
-    var ends: List<Int> = [start.size]
-    if start.size < extent.bytes and start.find_last('\n') is some(at) { ends.push_unique(at + 1) }
-    for end in ends {
-      for file in places {
-        if completed(start[..end], folder, file, extent) is some(lines) { return lines }
-      }
+  var errors = List<io.Error>()
+  for source in places.flat_map(file => [Source.as_it_is(file), :whole_lines(file)]) {
+    found = part_from_copy(folder, backup, source, places, extent) catch error {
+      errors.push(error)
+      continue
     }
+
+    if found is some(lines) { return lines }
   }
 
+  if errors.first() is some(error) { fail error }
   none
 }
 
