@@ -1351,6 +1351,19 @@ test "wherever a killed add tore a line, the copy serves just as it does without
   })
 }
 
+test "a backup of a day in two files serves again and again" with scenarios {
+  with_store(roomy, () => {
+    log_through_damage()
+    write_file("s/2027-01-01.day", "{jan_1}{late_jan_1}")
+    back_up()
+    for _ in 0..3 {
+      remove_file("s/2027-01-01.day")
+      expect output_of("restore b") == jan_1_restored
+      check_jan_1_is_whole()
+    }
+  })
+}
+
 test "restore needs a folder, and goes on past a copy that it can't read" with scenarios {
   with_store(roomy, () => {
     _ = output_of("add", "{jan_1}{jan_2}")
