@@ -1364,6 +1364,43 @@ test "a backup of a day in two files serves again and again" with scenarios {
   })
 }
 
+// The readings of one file, by their minute, and how much of another line a killed add left in it.
+type Minute = Int where 0 <= it <= 5
+type Minutes = List<Minute> where 1 <= it.size <= 4
+type TornSize = Int where 0 <= it <= 34
+type CopiedFiles = List<(Minutes, TornSize)> where 1 <= it.size <= 4
+type StoreHas = the_same | only_up_to(Minute) | one_more
+
+fn line_at(minute: Int) -> Text { "2027-01-01T08:0{minute}:00.000Z north 181\n" }
+
+test "a backup that has a day's readings serves, however they fall among its files" (
+  copied: CopiedFiles,
+  is_numbered_from_9: Bool,
+  harm: Harm,
+  store_has: StoreHas,
+) with scenarios {
+  with_store(roomy, () => {
+    var confirmed = List<Text>()
+    for at, (minutes, torn_size) in copied {
+      lines = Set.of(minutes).keys().map(minute => line_at(minute))
+      part = if at == 0 { "" } else { ".part{if is_numbered_from_9 { at + 8 } else { at }}" }
+      write_file("b/2027-01-01{part}.day", "{lines.join("")}{late_jan_1[..torn_size]}")
+      for line in lines { confirmed.push_unique(line) }
+    }
+
+    if store_has is :only_up_to(last) { confirmed.truncate(last + 1) }
+    if store_has is :one_more { confirmed.push(last_jan_1) }
+    _ = output_of("add", confirmed.join(""))
+
+    // A reading that the backup lacks has to be left in the store's own file.
+    write_file("s/2027-01-01.day", "#{confirmed.join("")[1..]}")
+    if store_has is not :one_more { do_harm(harm, "s/2027-01-01.day") }
+
+    expect flues("restore b").stdout == jan_1_restored
+    expect output_of("read") == confirmed.sorted().join("")
+  })
+}
+
 test "restore needs a folder, and goes on past a copy that it can't read" with scenarios {
   with_store(roomy, () => {
     _ = output_of("add", "{jan_1}{jan_2}")

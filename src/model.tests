@@ -205,10 +205,20 @@ fn Model.write(edit self, day: DayOfJanuary, hour: Hour) {
   @files[at].on_disk.push(hour)
 }
 
+fn File.is_mended_by(self, copied: [Hour?]) -> Bool {
+  @is_in(copied + @on_disk[min(copied.size, @on_disk.size)..])
+}
+
+// The copy is the backup's file of that name, or else all its files for the day together.
 fn Model.has_good_copy(self, file: File) -> Bool {
-  copied =
-    @backup.first_where(other => (other.day, other.name) == (file.day, file.name)) else return false
-  file.is_in(copied.on_disk + file.on_disk[min(copied.on_disk.size, file.on_disk.size)..])
+  copies = @backup.filter(other => other.day == file.day)
+  var together = List<Hour?>()
+  for other in copies {
+    for hour in other.on_disk { together.push_unique(hour) }
+  }
+
+  file.is_mended_by(together)
+    or copies.any(other => other.name == file.name and file.is_mended_by(other.on_disk))
 }
 
 fn Model.restore(edit self) -> CommandResult {
