@@ -63,10 +63,11 @@ None.
 - A reading that was sent again after damage counts twice, in `status` and toward the quota, until
   `restore` mends its day. A day that was mended by hand isn't damaged, so `restore` leaves it with
   its files and its count.
-- `restore` mends a day only if that one backup has a good copy of each of its damaged files, under
-  the same name. A copy's torn last line is ignored, however long it is. A copy that can't be read
-  isn't a good one, and is named on standard error unless another serves. Nor is a copy good if it
-  ends in whole unconfirmed lines where the store has since confirmed others.
+- `restore` mends a day only if that one backup has a good copy of each of its damaged files. That's
+  its file of the same name, or all its files for the day together, which may stand for any of the
+  store's. A torn last line is ignored, however long it is. A copy that can't be read isn't a good
+  one, and is named on standard error unless another serves. Nor is a copy good if it has whole
+  unconfirmed lines where the store has since confirmed others.
 - If `restore` can't write a day or clear away its old files, it does all the rest, says so on
   standard error and exits with 3. A day that it couldn't write gets no line on standard output.
   The next `restore` or `expire` clears away what's left.

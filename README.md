@@ -63,8 +63,10 @@ One wrong byte makes all the readings in its file unreadable.
   those, names the day and exits with 3. A logger can send the unreadable ones again.
 - `restore FOLDER` mends each damaged day for which that backup has a good copy, and gives it one
   file again. A copy is good if it gives just what the store's checksum confirms. A shorter one is
-  completed from the store's own file. The disk needs room for a second copy of the days to be
-  mended. If it fills, run `restore` again for the rest. Then make a new backup.
+  completed from the store's own file. The backup's files for one day also serve together as one
+  copy: oldest first, with a repeated reading counted once and torn last lines ignored. The disk
+  needs room for a second copy of the days to be mended. If it fills, run `restore` again for the
+  rest. Then make a new backup.
 - `discard DAY` gives up a day that has no good copy, so that `check` passes again. The day's
   readable readings go too. **First rule out a file that just couldn't be read.** If `check` gives a
   reason on standard error, such as denied access or an I/O error, the file may be sound. Put that

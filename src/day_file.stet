@@ -282,9 +282,29 @@ fn completed(start: [u8], folder: Path, file: DayFile, extent: Extent) -> List<u
   lines
 }
 
-// A way to read a backup as a copy of one part. A copy may end in a torn line, which a crash left
-// and the store has since written over.
-type Source = as_it_is(DayFile) | whole_lines(DayFile)
+// A backup's folder, and each day's files in it, oldest first. If it can't be listed, a file can
+// still be found by its name.
+pub type Backup { folder: Path, files: Map<Day, List<DayFile>>, listing_error: io.Error? = none }
+
+pub fn Backup.open(folder: Path) -> Backup {
+  names = io.list_names(folder) catch error {
+    return Backup { folder, files: Map(), listing_error: error }
+  }
+
+  files = names.filter_map(name => file_named(name)).sorted_by(file => file.number)
+  Backup { folder, files: files.group_by(file => file.day) }
+}
+
+// A way to read a backup as a copy of one part. A file may end in a torn line, which a crash left
+// and the store has since written over. Joining files leaves those out, and takes each line once.
+type Source = as_it_is(DayFile) | joined(List<DayFile>)
+
+// The part's own file comes first. But a restore since the backup may have joined the day's files.
+fn Backup.sources(self, day: Day, places: [DayFile]) -> List<Source> {
+  var sources = places.flat_map(file => [Source.as_it_is(file), :joined([file])])
+  if @files.get(day) is some(files) { sources.push_unique(:joined(files)) }
+  sources
+}
 
 // Returns at most this many bytes of the copy, or none if the backup has no such copy.
 fn copy_start(backup: Path, source: Source, max_bytes: Size) -> List<u8>? {
@@ -293,10 +313,16 @@ fn copy_start(backup: Path, source: Source, max_bytes: Size) -> List<u8>? {
       opened = try open_if_present(backup, file)
       opened.read_exact(0, min(opened.size(), max_bytes))
     }
-    :whole_lines(file) => {
-      var lines = (try open_if_present(backup, file)).read_all()
-      lines.truncate(min((try lines.find_last('\n')) + 1, max_bytes))
-      lines
+    :joined(files) => {
+      var lines = Set<List<u8>>()
+      for file in files {
+        contents = (try open_if_present(backup, file)).read_all()
+        if contents.find_last('\n') is some(end) { put_lines(edit lines, contents[..end]) }
+      }
+
+      var joined = lines.keys().flat_map(line => line + ['\n'])
+      joined.truncate(max_bytes)
+      joined
     }
   }
 }
@@ -318,12 +344,13 @@ fn part_from_copy(
 
 // A copy that can't be read or completed doesn't stop another from serving. If none serves, this
 // fails with the first such error.
-fn part_from_backup(folder: Path, backup: Path, places: [DayFile], extent: Extent) -> List<u8>? {
-  claim if succeeds and result is some(lines) { is_confirmed_by(lines, extent) }
+fn part_from_backup(folder: Path, backup: Backup, day: Day, kept: KeptDay, at: Size) -> List<u8>? {
+  claim if succeeds and result is some(lines) { is_confirmed_by(lines, kept.parts[at]) }
 
+  places = places_of(day, kept, at)
   var errors = List<io.Error>()
-  for source in places.flat_map(file => [Source.as_it_is(file), :whole_lines(file)]) {
-    found = part_from_copy(folder, backup, source, places, extent) catch error {
+  for source in backup.sources(day, places) {
+    found = part_from_copy(folder, backup.folder, source, places, kept.parts[at]) catch error {
       errors.push(error)
       continue
     }
@@ -332,6 +359,7 @@ fn part_from_backup(folder: Path, backup: Path, places: [DayFile], extent: Exten
   }
 
   if errors.first() is some(error) { fail error }
+  if backup.listing_error is some(error) { fail error }
   none
 }
 
@@ -369,7 +397,7 @@ pub data NotDamaged {}
 
 // Plans a new file that has each of the day's confirmed lines once. Returns none if one of its
 // parts is damaged and has no good copy.
-pub fn plan_restoration(folder: Path, backup: Path, day: Day, kept: KeptDay) -> Addition? {
+pub fn plan_restoration(folder: Path, backup: Backup, day: Day, kept: KeptDay) -> Addition? {
   claim if succeeds and result is some(addition) {
     addition.file.day == day
       and addition.file.number == kept.first_number + kept.parts.size
@@ -391,12 +419,12 @@ pub fn plan_restoration(folder: Path, backup: Path, day: Day, kept: KeptDay) -> 
   }
 
   var parts = List<List<u8>>(), is_damaged = false
-  for at, extent in kept.parts {
+  for at in 0..kept.parts.size {
     if part_from_store(folder, day, kept, at) is some(sound) {
       parts.push(sound)
     } else {
       is_damaged = true
-      parts.push(try part_from_backup(folder, backup, places_of(day, kept, at), extent))
+      parts.push(try part_from_backup(folder, backup, day, kept, at))
     }
   }
 

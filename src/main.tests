@@ -1401,6 +1401,36 @@ test "a backup that has a day's readings serves, however they fall among its fil
   })
 }
 
+test "a backup's files serve together only if they give what was confirmed" with scenarios {
+  with_store(roomy, () => {
+    _ = output_of("add", all_of_jan_1)
+    write_file("s/2027-01-01.day", all_of_jan_1.replace("south", "mouth"))
+    unconfirmed = "2027-01-01T23:00:00.000Z north 1\n"
+    (first, second): (Text, Text) = each(
+      ("{jan_1}{unconfirmed}", "{late_jan_1}{last_jan_1}"),
+      ("{jan_1}", "{late_jan_1}{unconfirmed}"),
+      (jan_1.replace("181", "182"), "{late_jan_1}{last_jan_1}"),
+    )
+    write_file("b/2027-01-01.day", first)
+    write_file("b/2027-01-01.part1.day", second)
+
+    files = all_files()
+    expect flues("restore b")
+      == CommandResult { exit_code: 3, stdout: "no good copy of 2027-01-01\n" }
+    expect all_files() == files
+  })
+}
+
+test "a copy serves by itself, whatever is wrong with the backup's other files" with scenarios {
+  with_store(roomy, () => {
+    log_through_damage()
+    write_file("b/2027-01-01.part1.day", last_jan_1)
+    do_harm(each(Harm.all), "b/2027-01-01.part1.day")
+    expect output_of("restore b") == jan_1_restored
+    check_jan_1_is_whole()
+  })
+}
+
 test "restore needs a folder, and goes on past a copy that it can't read" with scenarios {
   with_store(roomy, () => {
     _ = output_of("add", "{jan_1}{jan_2}")

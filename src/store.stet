@@ -7,7 +7,7 @@ import file_trees
 import io
 import ./catalog { Catalog, Hold, KeptDay, Limits, WhyClosed }
 import ./catalog_file
-import ./day_file { Addition, Contents }
+import ./day_file { Addition, Backup, Contents }
 import ./days { Day, Period }
 import ./locking
 import ./readings { Name, Reading }
@@ -334,7 +334,7 @@ pub spec fn has_restored(was: Catalog, day: Day, now: KeptDay) -> Bool {
 // Writes the day's new file, and records it in the catalog. Returns none if it needs no repair.
 fn repair_day(
   folder: locking.LockedFolder,
-  backup: Path,
+  backup: Backup,
   edit catalog: Catalog,
   day: Day,
 ) -> Repair? {
@@ -356,9 +356,10 @@ pub data Restoration { repairs: Map<Day, Repair>, sweep_errors: List<io.Error> }
 
 // The new files count for nothing until the catalog is saved, and the old ones aren't touched
 // until then. If a crash leaves those behind, the next restore or expiry deletes them.
-pub fn restore(folder: Path, backup: Path) -> Restoration {
+pub fn restore(folder: Path, backup_folder: Path) -> Restoration {
   locked = locking.lock(folder)
   var catalog = catalog_file.load(folder)
+  backup = Backup.open(backup_folder)
   var repairs = Map<Day, Repair>()
   spec loaded = catalog
   damaged = find_damage(folder, catalog, catalog.days_in(none))
