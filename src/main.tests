@@ -599,6 +599,66 @@ test "expiry still works if another program takes the room that a hold has left"
   })
 }
 
+const block_size = 4096
+
+fn size_of(path: Str) -> Int { read_file_bytes(path)?.size else 0 }
+
+fn blocks_used() -> Int {
+  main_host()
+    .edit_disk((edit disk) => disk.files.values().sum(file => file.size.ceil_div(block_size)))
+}
+
+// A disk that has just this many blocks. Those that the store frees can be used again.
+data SmallDisk { blocks: Int }
+
+fn disk_that_fills_now() -> SmallDisk { SmallDisk { blocks: blocks_used() } }
+
+// The simulated disk counts bytes. So it gets just the free blocks, and afterward the reserve,
+// which takes what room is left, is brought to the whole blocks that it would have got.
+fn SmallDisk.flues(self, arguments: Str, input: Str = "") -> CommandResult {
+  free_blocks = @blocks - blocks_used()
+  main_host().edit_disk((edit disk) => disk.free_bytes = free_blocks * block_size)
+  ran = flues(arguments, input)
+
+  reserve_blocks = size_of("s/reserve").ceil_div(block_size) - max(blocks_used() - @blocks, 0)
+  main_host().edit_disk((edit disk) => {
+    if disk.files.get("s/reserve")?.size is some(size) and size != reserve_blocks * block_size {
+      disk.files["s/reserve"] = List.filled(reserve_blocks * block_size, u8(0))
+    }
+  })
+
+  ran
+}
+
+fn SmallDisk.output_of(self, arguments: Str) -> Text {
+  ran = @flues(arguments)
+  expect (ran.exit_code, ran.stderr) == (0, "")
+  ran.stdout
+}
+
+fn days_ago(count: Int) -> Day {
+  today = Day.read("2027-01-06") else panic("that's a date")
+  Day(Int(today) - count)
+}
+
+fn line_on(day: Day) -> Text { "{day}T08:00:00.000Z north 180\n" }
+
+// A reading for each of this many days before today, oldest first.
+fn daily_lines(count: Int) -> List<Text> {
+  List.filled_by(count, at => line_on(days_ago(count - at)))
+}
+
+test "holds on a full disk don't stop expiry" with scenarios {
+  count = each(339, 453, 111, 225)
+  with_store("--max-age {count - 1} --quota 1G", () => {
+    _ = output_of("add", daily_lines(count).join(""))
+    disk = disk_that_fills_now()
+    _ = disk.output_of("hold audit-17 2027-01-01")
+    if count < 339 { _ = disk.output_of("hold audit-18 2027-01-02") }
+    expect disk.output_of("expire").starts_with("expired {days_ago(count)}\n")
+  })
+}
+
 // Long names make it large sooner than 40,000 days would.
 test "a store whose catalog is over a megabyte still takes readings" with scenarios {
   with_store(roomy, () => {
