@@ -23,6 +23,9 @@ None.
 13. No backup brings an expired day back.
 14. Discarding a day never costs me a reading of any other day.
 15. After a kill or a power cut in `discard`, the day is either as it was or gone for good.
+16. No hold ever leaves expiry without room on a full disk.
+17. Every backup that served an earlier version still serves, and a restored day has exactly its
+    confirmed readings.
 
 ## Other rules
 - Days end at UTC midnight, whatever offset a reading was written with.
@@ -88,5 +91,7 @@ None.
 - `discard` clears away only its own day's files. If it can't delete one, it deletes the rest, names
   that file, prints its two lines and exits with 3. The day has still expired.
 - `discard` tells of being over quota only in its size line.
+- A hold is refused for lack of room up to 64 bytes early, since `limits` may yet make the catalog
+  that much larger. Placing a hold that's there already is never refused for that.
 - `status` shows when the store is over quota, and still exits with 0. The quota never stops `add`.
 - In a size, K, M and G are powers of 1,024.

@@ -76,6 +76,15 @@ You can also copy a good file back by hand. `read` then shows each reading once,
 its several files, and a reading that was sent again still counts twice in `status`. If the good
 copies of one day's files are in different backups, gather them in one folder and restore from that.
 
+## A full disk
+- `expire`, `discard`, `release` and `limits` work, whatever holds came before.
+- A store that was last written while there was room takes at least five more holds, with names of
+  up to 20 bytes.
+- Beyond that, a hold that would leave expiry no room changes nothing, says that the disk is full
+  and exits with 3. `add` and `restore` fail before they'd take any of this room.
+
+This goes for a disk with blocks of 4 KiB, where no other program takes those that the store frees.
+
 ## The store's folder
 - `2020-03-01.day` has that day's readings, as lines of text. Don't edit it.
 - `2020-03-01.part1.day`, and so on, have the readings that came after damage. `restore` writes the
@@ -89,7 +98,8 @@ copies of one day's files are in different backups, gather them in one folder an
   stops, and says so or else that the catalog is out of date. Delete it only if you're sure that the
   catalog is the newest.
 - `reserve` is a little spare room, so that holds and expiry work on a full disk. A command that
-  uses it takes the room back afterward, unless it's killed or another program gets there first.
+  uses it takes the room back afterward, even if it fails, unless it's killed or another program
+  gets there first.
 
 Back up the folder as a whole, while no command is writing, and restore it to an empty folder. Use
 real copies, since a command in a copy made of hard links can cut the original's files. A link that

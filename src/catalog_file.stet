@@ -11,12 +11,20 @@ import codec
 import crc
 import io
 import sha256
-import ./catalog { Catalog, Stamp }
+import ./catalog { Catalog, Limits, Stamp }
+import ./days { Day }
 import ./locking { LockedFolder }
+import ./reserve
 
 const checksum_size = 4
 const digest_size = 32
-const block_size = 4096
+
+// `expire`, `discard`, `release` and `limits` never add more bytes than this to a catalog, however
+// often they're run. It's for larger limits, and a first stamp.
+const max_growth = 64
+
+// This is ample for five holds with names of 20 bytes.
+const bytes_for_holds = 512
 
 pub table CatalogProblem | message: Str {
   missing                | "there's no store in that folder: it has no catalog"
@@ -28,8 +36,6 @@ pub table CatalogProblem | message: Str {
 fn catalog_path(folder: Path) -> Path { "{folder}/catalog" }
 
 fn stamp_path(folder: Path) -> Path { "{folder}/stamp" }
-
-fn reserve_path(folder: Path) -> Path { "{folder}/reserve" }
 
 fn encode(catalog: Catalog) -> List<u8> {
   body = bytes.encode(catalog)
@@ -116,16 +122,15 @@ fn bytes_to_save(folder: Path, catalog: Catalog) -> List<u8> {
 
 // Replaces a file durably, and gives up the reserve if there's no room otherwise.
 fn replace_file(folder: LockedFolder, path: Path, contents: [u8]) {
-  claim never uses files except [io.save, io.remove]
+  claim never uses files except [io.save, reserve.give_up]
   claim before io.save(target, saved, is_durable) {
     target == path and saved == contents and is_durable
   }
 
-  claim before io.remove(removed) { removed == reserve_path(folder.path) }
   claim if succeeds { last io.save returned _ }
 
   io.save(path, contents) catch io.Error { reason: :full, .. } {
-    io.remove(reserve_path(folder.path))
+    reserve.give_up(folder)
     io.save(path, contents)
   }
 }
@@ -155,38 +160,62 @@ pub fn save(folder: LockedFolder, catalog: Catalog) {
   io.sync(folder.path)
 
   saved = bytes_to_save(folder.path, catalog)
-  replace_file(folder, catalog_path(folder.path), saved)
-  replace_file(folder, stamp_path(folder.path), stamp_line(stamp_of(saved)))
+  {
+    replace_file(folder, catalog_path(folder.path), saved)
+    replace_file(folder, stamp_path(folder.path), stamp_line(stamp_of(saved)))
+  } catch error {
+    keep_reserve(folder, catalog) catch _ {}  // It may have been given up in vain.
+    fail error
+  }
 
   // This takes back what room it can, before another program does. The change stands either way,
   // and the next `add` reports a reserve that can't be made.
   keep_reserve(folder, catalog) catch _ {}
 }
 
-// Expiry has to save a catalog before it can delete anything, so a full disk would stay full. The
-// reserve is a file that `save` can give up then. It has room for this catalog and a few holds.
-// If the disk fills first, it keeps the room that it got.
+// Fails and changes nothing, unless expiry will have room once this catalog has been saved. A new
+// stamp fits where the old catalog was, but the first one keeps its block.
+pub fn require_room_for_expiry(folder: LockedFolder, catalog: Catalog) {
+  current = io.stat(catalog_path(folder.path)) else fail CatalogProblem.missing
+  needed = reserve.blocks_needed(current.size, encode(catalog).size + max_growth)
+  reserve.grow_or_undo(folder, if io.exists(stamp_path(folder.path)) { needed } else { needed + 1 })
+}
+
+// Sets aside room for expiry and some more holds. If the disk fills first, it keeps what it got.
 pub fn keep_reserve(folder: LockedFolder, catalog: Catalog) {
-  claim never uses files except [files.read, io.open_to_write, io.File.add, io.File.sync]
-  claim before io.open_to_write(path) { path == reserve_path(folder.path) }
+  // Where `init` has failed, a reserve would keep it from being run again.
+  current = io.stat(catalog_path(folder.path)) else return
+  needed = reserve.blocks_needed(current.size, encode(catalog).size + max_growth + bytes_for_holds)
 
-  wanted = encode(catalog).size.round_up(block_size) + block_size
-  if io.stat(reserve_path(folder.path)) is some(stat) and stat.size >= wanted { return }
-
-  // A disk that compresses would keep no room for zeros.
-  reserve = io.open_to_write(reserve_path(folder.path))
-  while reserve.size() < wanted {
-    reserve.add(Random.bytes(block_size)) catch error {
-      reserve.sync()
-      fail error
-    }
-  }
-
-  reserve.sync()
+  // The further block is for a first stamp, or the disk's own bookkeeping.
+  reserve.grow(folder, needed + 1)
 }
 
 test "a catalog reads back, unless a byte has changed" (catalog: Catalog, at: Size, flip: u8) {
   var saved = encode(catalog)
   saved[at % saved.size] ^= flip
   expect decode(saved) == if flip == 0 { some(catalog) } else { none }
+}
+
+test "making room never adds much to a catalog" (
+  catalog: Catalog,
+  limits: Limits,
+  today: Day,
+  discarded: Size,
+  released: Size,
+) {
+  allowed = encode(catalog).size + max_growth
+  var later = catalog.following(stamp_of([]))
+  later.set_limits(limits)
+  expect encode(later).size <= allowed
+
+  if later.days_in(none).get(discarded % 4) is some(day) {
+    later.discard(day, today) catch _ {}
+  }
+
+  expect encode(later).size <= allowed
+
+  if later.holds.get(released % 4) is some(hold) { later.release(hold.name) }
+  _ = later.expire(today)
+  expect encode(later).size <= allowed
 }

@@ -9,18 +9,20 @@ import ./day_file { DamagedDay }
 import ./days { Day, Period }
 import ./locking
 import ./readings { Name, Reading }
+import ./reserve
 import ./rules
 import ./store
 
 // The rules below are about a whole run, so a command that's added later has to keep them too.
 
-// Only these functions change a file, and those of catalog_file and day_file take a LockedFolder.
+// Only these functions change a file, and those that write to a store take a LockedFolder.
 claim never uses files except [
   files.read,
   io.make_folders,
   locking.lock,
   catalog_file.save,
-  catalog_file.keep_reserve,
+  reserve.grow,
+  reserve.grow_or_undo,
   day_file.append,
   day_file.open_at,
   day_file.delete,
@@ -68,6 +70,15 @@ claim before catalog_file.save(_, now) {
 claim before catalog_file.save(_, now) {
   every catalog_file.load(_) returned was {
     every hold in was.holds { now.holds.has(hold) or is_asked(:release(hold.name)) }
+  }
+}
+
+// A new hold is saved only once there's room for expiry after it.
+claim before catalog_file.save(_, now) {
+  every catalog_file.load(_) returned was {
+    (every hold in now.holds { was.holds.has(hold) })
+      or (last catalog_file.require_room_for_expiry(_, checked) returned _
+        and identical(checked, now))
   }
 }
 

@@ -734,6 +734,7 @@ test "the last hold that a full disk takes still leaves room for the other comma
     pad_catalog(each(1000, block_size - 1, block_size + 1))
     if each(true, false) { remove_file("s/stamp") }
     disk = SmallDisk { blocks: blocks_used() + each(0..=2) }
+    if each(true, false) { remove_file("s/reserve") }  // A kill can leave its room free.
     disk.take_all_holds()
 
     expect disk.output_of("hold audit 2027-01-03") == "held 2027-01-03 for audit\n"

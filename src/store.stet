@@ -387,12 +387,14 @@ pub fn restore(folder: Path, backup_folder: Path) -> Restoration {
 fn change_catalog<E>(folder: Path, change: fn(edit Catalog) fails E) -> Catalog {
   locked = locking.lock(folder)
   var catalog = catalog_file.load(folder)
+  holds_before = catalog.holds.size
   change(edit catalog) catch refusal {
     // The reason for a refusal, such as that a day has expired, has to outlast a power cut too.
     catalog_file.save(locked, catalog)
     fail refusal
   }
 
+  if catalog.holds.size > holds_before { catalog_file.require_room_for_expiry(locked, catalog) }
   catalog_file.save(locked, catalog)
   catalog
 }
