@@ -1,11 +1,15 @@
 // These tests run the real main on a simulated machine.
+import bytes { Bytes }
 import codec
+import crc
+import sha256
 import tasks
 import time
 import server/scenarios {
   CommandResult, check_all_or_nothing, check_concurrent, checkpoint, main_host, move_clock,
   power_loss, read_file, read_file_bytes, remove_file, run_command, start_command, write_file,
 }
+import ./catalog { Extent, Hold, Limits, Stamp }
 import ./days { Day }
 import ./model { Model, Step, complaint }
 
@@ -1044,6 +1048,50 @@ test "a store with no stamp opens, and is guarded from its next change on" with 
 test "whatever fails, a store's first stamp doesn't lock it" with scenarios {
   with_first_version_store(() => {
     check_all_or_nothing("s add", input: jan_3, reads: ["s status", "s read"])
+  })
+}
+
+// The catalog as it was saved before there was `check`.
+data CatalogBeforeCheck {
+  limits: Limits,
+  kept: Map<Day, Extent>,
+  expired: Set<Day>,
+  holds: List<Hold>,
+  follows: Stamp?,
+}
+
+CatalogBeforeCheck is Bytes
+
+// Makes the store that that version left after adding a reading for each of these days.
+fn write_store_from_before_check(count: Int) {
+  var kept = Map<Day, Extent>()
+  for ago in reverse 1..=count {
+    line = line_on(days_ago(ago))
+    write_file("s/{days_ago(ago)}.day", line)
+    kept[days_ago(ago)] = Extent { readings: 1, bytes: line.size, checksum: crc.crc32(0, line) }
+  }
+
+  body = bytes.encode(CatalogBeforeCheck {
+    limits: Limits { max_age_days: count - 1, quota_bytes: 1 << 30 },
+    kept,
+    expired: Set(),
+    holds: [],
+    follows: Stamp { digest: List.filled(32, u8(0)) },
+  })
+
+  saved = concat([crc.crc32(0, body).le_bytes(), body])
+  write_file("s/catalog", saved)
+  write_file("s/stamp", "{codec.hex(sha256.sha256(saved))}\n")
+  write_file("s/reserve", "r".repeat(saved.size.round_up(block_size) + block_size))
+}
+
+test "a store from before check can hold and expire on a full disk" with scenarios {
+  with_store(roomy, () => {
+    count = each(730, 460, 1095, 3650)
+    write_store_from_before_check(count)
+    disk = disk_that_fills_now()
+    if each(false, true) { _ = disk.output_of("hold audit-17 2027-01-01") }
+    expect disk.output_of("expire") == "expired {days_ago(count)}\nsize {(count - 1) * 35} bytes\n"
   })
 }
 
