@@ -9,8 +9,8 @@ import server/scenarios {
   CommandResult, check_all_or_nothing, check_concurrent, checkpoint, main_host, move_clock,
   power_loss, read_file, read_file_bytes, remove_file, run_command, start_command, write_file,
 }
-import ./catalog { Extent, Hold, Limits, Stamp }
-import ./days { Day }
+import ./catalog { Extent, Hold, KeptDay, Limits, Stamp }
+import ./days { Day, Period }
 import ./model { Model, Step, complaint }
 
 fn set_clock(timestamp: Str) {
@@ -1051,47 +1051,117 @@ test "whatever fails, a store's first stamp doesn't lock it" with scenarios {
   })
 }
 
-// The catalog as it was saved before there was `check`.
-data CatalogBeforeCheck {
+// The catalog as earlier versions saved it. Before `check`, a day had just one extent.
+data OlderCatalog<T> {
   limits: Limits,
-  kept: Map<Day, Extent>,
+  kept: Map<Day, T>,
   expired: Set<Day>,
   holds: List<Hold>,
   follows: Stamp?,
 }
 
-CatalogBeforeCheck is Bytes
+OlderCatalog<T: Bytes<For>> is Bytes { is_saved = true }
 
-// Makes the store that that version left after adding a reading for each of these days.
-fn write_store_from_before_check(count: Int) {
-  var kept = Map<Day, Extent>()
-  for ago in reverse 1..=count {
-    line = line_on(days_ago(ago))
-    write_file("s/{days_ago(ago)}.day", line)
-    kept[days_ago(ago)] = Extent { readings: 1, bytes: line.size, checksum: crc.crc32(0, line) }
-  }
+type Version = before_stamps | before_check | with_parts
 
-  body = bytes.encode(CatalogBeforeCheck {
-    limits: Limits { max_age_days: count - 1, quota_bytes: 1 << 30 },
-    kept,
-    expired: Set(),
-    holds: [],
-    follows: Stamp { digest: List.filled(32, u8(0)) },
+// It has a reading for each of the last days before today, and some before those have expired.
+data OlderStore { version: Version, kept: Int, expired: Int = 0, holds: List<Hold> = [] }
+
+fn OlderStore.encode<T: Bytes<bytes.Anywhere>>(self, kept_day: fn(Extent) -> T) -> List<u8> {
+  body = bytes.encode(OlderCatalog {
+    limits: Limits { max_age_days: @kept - 1, quota_bytes: 1 << 30 },
+    kept: Map.of(List.filled_by(@kept, at => days_ago(@kept - at)), day => {
+      (day, kept_day(Extent { readings: 1, bytes: 35, checksum: crc.crc32(0, line_on(day)) }))
+    }),
+    expired: Set.of(List.filled_by(@expired, at => days_ago(@kept + @expired - at))),
+    holds: @holds,
+    follows: if @version is :before_stamps {
+      none
+    } else {
+      Stamp { digest: List.filled(32, u8(0)) }
+    },
   })
 
-  saved = concat([crc.crc32(0, body).le_bytes(), body])
+  concat([crc.crc32(0, body).le_bytes(), body])
+}
+
+fn OlderStore.catalog(self) -> List<u8> {
+  if @version is :with_parts {
+    @encode(extent => KeptDay { parts: [extent] })
+  } else {
+    @encode(extent => extent)
+  }
+}
+
+// Writes the files that its version left while there was room.
+fn OlderStore.write(self) {
+  for ago in 1..=@kept { write_file("s/{days_ago(ago)}.day", line_on(days_ago(ago))) }
+  saved = @catalog()
   write_file("s/catalog", saved)
   write_file("s/stamp", "{codec.hex(sha256.sha256(saved))}\n")
+  if @version is :before_stamps { remove_file("s/stamp") }
   write_file("s/reserve", "r".repeat(saved.size.round_up(block_size) + block_size))
 }
 
 test "a store from before check can hold and expire on a full disk" with scenarios {
   with_store(roomy, () => {
     count = each(730, 460, 1095, 3650)
-    write_store_from_before_check(count)
+    OlderStore { version: :before_check, kept: count }.write()
     disk = disk_that_fills_now()
     if each(false, true) { _ = disk.output_of("hold audit-17 2027-01-01") }
     expect disk.output_of("expire") == "expired {days_ago(count)}\nsize {(count - 1) * 35} bytes\n"
+  })
+}
+
+fn hold_of_today(name_size: Int) -> Hold {
+  Hold { name: "x".repeat(name_size), period: Period { first: days_ago(0), last: days_ago(0) } }
+}
+
+type KeptCount = Int where 6 <= it <= 600
+type ExpiredCount = Int where 0 <= it <= 2000
+
+// Past the end of a block, the catalog got there by a hold on the full disk, and kept that block.
+type BytesPastBlock = Int where -60 <= it <= 60
+
+test "any earlier version's store can make room on a full disk, even if that version couldn't" (
+  version: Version,
+  kept: KeptCount,
+  expired: ExpiredCount,
+  past_block: BytesPastBlock,
+) with scenarios {
+  with_store(roomy, () => {
+    var older = OlderStore { version, kept, expired, holds: [hold_of_today(300)] }
+    size = older.catalog().size
+    block_end = (size + 60).round_up(block_size)
+    older.holds = [hold_of_today(300 + block_end + past_block - size)]
+    older.write()
+    if past_block > 0 { write_file("s/reserve", "r".repeat(block_end)) }
+
+    disk = disk_that_fills_now()
+    if past_block > 0 and each(true, false) { remove_file("s/reserve") }  // A failure lost it.
+    expect disk.flues("release nobody") == complaint(1, "there's no hold named nobody")
+    disk.check_can_make_room()
+    _ = disk.output_of("release {older.holds[0].name}")
+  })
+}
+
+test "a store that a hold had stopped can expire, with or without a day to take" with scenarios {
+  with_store(roomy, () => {
+    day = days_ago(5)
+    holds: List<Hold> = [Hold { name: "audit-17", period: Period { first: day, last: day } }]
+    OlderStore { version: :with_parts, kept: 339, holds }.write()
+    expect size_of("s/catalog") == 12_315
+    write_file("s/reserve", "r".repeat(3 * block_size))
+    disk = disk_that_fills_now()
+    remove_file("s/reserve")
+
+    set_clock("2027-01-05T12:00:00Z")
+    stopped = current_catalog()
+    expect disk.output_of("expire") == "size {339 * 35} bytes\n"
+    expect current_catalog() == stopped
+
+    set_clock("2027-01-06T12:00:00Z")
+    expect disk.output_of("expire").starts_with("expired {days_ago(339)}\n")
   })
 }
 
