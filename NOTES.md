@@ -93,5 +93,7 @@ None.
 - `discard` tells of being over quota only in its size line.
 - A hold is refused for lack of room up to 64 bytes early, since `limits` may yet make the catalog
   that much larger. Placing a hold that's there already is never refused for that.
+- If a hold on a full disk had stopped a version from before stamps, a command that changes nothing
+  says that the disk is full and exits with 3, until one has changed the store.
 - `status` shows when the store is over quota, and still exits with 0. The quota never stops `add`.
 - In a size, K, M and G are powers of 1,024.

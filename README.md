@@ -85,6 +85,10 @@ copies of one day's files are in different backups, gather them in one folder an
 
 This goes for a disk with blocks of 4 KiB, where no other program takes those that the store frees.
 
+An earlier version's store has only the room that that version set aside. This version's catalog is
+smaller, so that's enough to expire, and usually to hold. It's enough even if an ordinary hold had
+stopped that version's expiry. If a hold with a very long name did, release that one first.
+
 ## The store's folder
 - `2020-03-01.day` has that day's readings, as lines of text. Don't edit it.
 - `2020-03-01.part1.day`, and so on, have the readings that came after damage. `restore` writes the

@@ -134,9 +134,23 @@ pub type Catalog {
     every hold in old @holds { @holds.has(hold) }
   }
 
+// Earlier versions saved it as it is. See packing.stet for how it's saved now.
 pub Catalog is Bytes { is_saved = true }
 
 pub fn Catalog.new(limits: Limits) -> Catalog { Catalog { limits } }
+
+// Returns none if these would break one of the rules above.
+pub fn Catalog.from_saved(
+  limits: Limits,
+  take kept: Map<Day, KeptDay>,
+  take expired: Set<Day>,
+  take holds: List<Hold>,
+  take follows: Stamp?,
+) -> Catalog? {
+  if expired.any(day => kept.has(day) or holds.any(hold => hold.period.has(day))) { return none }
+  if not kept.all((_, day) => day.has_readings()) { return none }
+  Catalog { limits, kept, expired, holds, follows }
+}
 
 pub fn Catalog.set_limits(edit self, limits: Limits) { @limits = limits }
 

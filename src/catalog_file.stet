@@ -14,6 +14,7 @@ import sha256
 import ./catalog { Catalog, Limits, Stamp }
 import ./days { Day }
 import ./locking { LockedFolder }
+import ./packing { PackedCatalog }
 import ./reserve
 
 const checksum_size = 4
@@ -38,7 +39,7 @@ fn catalog_path(folder: Path) -> Path { "{folder}/catalog" }
 fn stamp_path(folder: Path) -> Path { "{folder}/stamp" }
 
 fn encode(catalog: Catalog) -> List<u8> {
-  body = bytes.encode(catalog)
+  body = bytes.encode(packing.pack(catalog))
   concat([crc.crc32(0, body).le_bytes(), body])
 }
 
@@ -46,10 +47,20 @@ fn decode(saved: [u8]) -> Catalog? {
   checksum = try saved.le32(0)
   body = saved[checksum_size..]
   if crc.crc32(0, body) != checksum { return none }
-  bytes.try_decode<Catalog>(body)
+  if bytes.try_decode<PackedCatalog>(body) is some(packed) { return packing.unpack(packed) }
+  bytes.try_decode<Catalog>(body)  // An earlier version saved it.
 }
 
-pub proof fn reads_back(catalog: Catalog) { claim decode(encode(catalog)) == catalog }
+pub proof fn reads_back(catalog: Catalog) {
+  claim decode(encode(catalog)) == catalog
+
+  body = bytes.encode(packing.pack(catalog))
+  prove encode(catalog)[checksum_size..] == body
+  prove bytes.try_decode<PackedCatalog>(body) == packing.pack(catalog)
+  if bytes.try_decode<PackedCatalog>(encode(catalog)[checksum_size..]) is some(packed) {
+    packing.unpacks(catalog, packed)
+  }
+}
 
 fn stamp_of(saved: [u8]) -> Stamp { Stamp { digest: copy sha256.sha256(saved)[..] } }
 
@@ -122,14 +133,28 @@ fn bytes_to_save(folder: Path, catalog: Catalog) -> List<u8> {
 
 // Replaces a file durably, and gives up the reserve if there's no room otherwise.
 fn replace_file(folder: LockedFolder, path: Path, contents: [u8]) {
-  claim never uses files except [io.save, reserve.give_up]
+  claim never uses files except [files.read, io.save, io.sync, reserve.give_up]
   claim before io.save(target, saved, is_durable) {
     target == path and saved == contents and is_durable
   }
 
-  claim if succeeds { last io.save returned _ }
+  claim if succeeds {
+    last io.save returned _
+      or (read_if_present(path) returned some(contents)
+        and io.sync(path) returned _
+        and last io.sync(synced) returned _
+        and synced == folder.path)
+  }
 
   io.save(path, contents) catch io.Error { reason: :full, .. } {
+    // An earlier version's catalog that hasn't changed may be larger than the reserve. If it has no
+    // stamp yet, going on would give that the room which a change needs.
+    if read_if_present(path) == contents and io.exists(stamp_path(folder.path)) {
+      io.sync(path)
+      io.sync(folder.path)
+      return
+    }
+
     reserve.give_up(folder)
     io.save(path, contents)
   }

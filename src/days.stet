@@ -5,6 +5,9 @@ import time
 // The number of days since 1970-01-01, within the years 0 to 9999.
 pub type Day = distinct Int where -719_528 <= Int(it) <= 2_932_896
 
+// The same as a plain number, which is saved in fewer bytes than a Day's text.
+pub type DayNumber = Int where -719_528 <= it <= 2_932_896
+
 pub fn Day.containing(moment: Moment) -> Day { Day(time.date(moment).day_number()) }
 
 pub Day is Shown {

@@ -1139,9 +1139,29 @@ test "any earlier version's store can make room on a full disk, even if that ver
 
     disk = disk_that_fills_now()
     if past_block > 0 and each(true, false) { remove_file("s/reserve") }  // A failure lost it.
-    expect disk.flues("release nobody") == complaint(1, "there's no hold named nobody")
+
+    // A stopped store has room for its first stamp only once a change has made its catalog smaller.
+    expect disk.flues("release nobody")
+      == if version is :before_stamps and past_block > 0 {
+        complaint(3, "s/catalog: the disk is full")
+      } else {
+        complaint(1, "there's no hold named nobody")
+      }
+
     disk.check_can_make_room()
     _ = disk.output_of("release {older.holds[0].name}")
+  })
+}
+
+test "a command that changes nothing doesn't spend a stopped store's last block on a stamp"
+    with scenarios {
+  with_store(roomy, () => {
+    OlderStore { version: :before_stamps, kept: 6, holds: [hold_of_today(3900)] }.write()
+    expect block_size < size_of("s/catalog") <= block_size + 60
+    write_file("s/reserve", "r".repeat(block_size))
+    disk = disk_that_fills_now()
+    expect disk.flues("limits --max-age 5") == complaint(3, "s/catalog: the disk is full")
+    disk.check_can_make_room()
   })
 }
 
