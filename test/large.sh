@@ -33,6 +33,13 @@ cat years busy_day | "$PROGRAM" store add 2> /dev/null | grep -qx "added 778800 
 test "$(grep -c '^restored ' restored)" = 3651
 diff -r -x catalog -x reserve -x stamp store backup
 
+# The busy day is mended from a backup that has it in two files, which overlap.
+mkdir halves
+head -n 400000 busy_day > halves/2020-01-01.day
+tail -n 400000 busy_day > halves/2020-01-01.part1.day
+rm store/2020-01-01.day
+"$PROGRAM" store restore halves | grep -qx "restored 2020-01-01"
+
 # The busy day is discarded from the copy, and all the others stay.
 "$PROGRAM" backup discard 2020-01-01 > /dev/null
 "$PROGRAM" backup read | cmp - years

@@ -150,6 +150,47 @@ for make_impostor in mkdir "ln -s 2020-03-02.day" "ln -s nowhere" "ln -s ../olde
   cmp store/2020-03-02.day backup/2020-03-02.day
 done
 
+# A backup of a day in two files serves twice, and the second time it's a reading short.
+rm -r store backup
+mkdir backup
+expect_exit 0 init --max-age 36500 --quota 1M
+expect_exit 0 add <<END
+2020-03-01T08:00:00Z north 181
+2020-03-01T10:00:00Z north 180
+2020-03-02T08:00:00Z north 181
+2020-03-03T08:00:00Z north 181
+2020-03-03T10:00:00Z north 180
+END
+sed -i s/181/131/ store/2020-03-02.day
+expect_exit 0 add <<END
+2020-03-02T08:00:00Z north 181
+2020-03-02T09:00:00Z north 182
+END
+expect_output "added 2 readings"
+expect_text err damaged
+echo "2020-03-02T08:00:00.000Z north 181" > backup/2020-03-02.day
+cp store/2020-03-02.part1.day backup
+expect_exit 0 restore backup
+expect_output "restored 2020-03-02"
+
+expect_exit 0 add 2020-03-02T10:00:00Z north 183
+sed -i 's/181/131/; s/182/132/' store/2020-03-02.day
+expect_exit 0 restore backup
+expect_output "restored 2020-03-02"
+
+# A long torn line is ignored, but a whole unconfirmed one of the same length isn't.
+sed -i s/181/131/ store/2020-03-01.day store/2020-03-03.day
+printf '2020-03-01T08:00:00.000Z north 181\n2020-03-01T09:00:00.000Z north 182.' \
+  > backup/2020-03-01.day
+printf '2020-03-03T08:00:00.000Z north 181\n2020-03-03T09:00:00.000Z north 182\n' \
+  > backup/2020-03-03.day
+expect_exit 3 restore backup
+expect_output "restored 2020-03-01" "no good copy of 2020-03-03"
+expect_exit 0 read 2020-03-01 2020-03-02
+expect_output "2020-03-01T08:00:00.000Z north 181" "2020-03-01T10:00:00.000Z north 180" \
+  "2020-03-02T08:00:00.000Z north 181" "2020-03-02T09:00:00.000Z north 182" \
+  "2020-03-02T10:00:00.000Z north 183"
+
 # A damaged day with no good copy is discarded.
 rm -r store
 expect_exit 0 init --max-age 36500 --quota 70
