@@ -78,8 +78,8 @@ None.
 - A catalog is out of date once a later change is confirmed, even if other changes have canceled
   that one out. A command that changes nothing, such as an `expire` that takes no day, leaves copies
   of the catalog good.
-- A refused `hold` or `release` still saves the catalog, so that its reason survives a power cut.
-  If that save fails, it exits with 3.
+- A `hold` or `release` that's refused with 1 still saves the catalog, so that its reason survives a
+  power cut. If that save fails, it exits with 3.
 - If `expire` can't delete or examine a day's file, it does all the rest, names that file and exits
   with 3. It still says which days expired, and whether the store is over quota.
 - `discard` answers for an expired day as expired, whatever the clock says. If it has several

@@ -170,6 +170,9 @@ refused until its time comes.
   and renames no other day's. If it refuses, it changes no file.
 - The saved catalog confirms more of a day just when those lines were added to its file and synced.
 - A save puts the catalog safely on the disk first, and only then its stamp.
+- A new hold is saved only after a check for room has passed, on the very catalog that's saved. The
+  number of blocks that's worked out for a size fits any two catalogs of up to that size side by
+  side. That the check asks for the right size, and gets those blocks, is only tested.
 - `add` refuses a reading just when its day has expired, or is after tomorrow and has no readings.
   It writes one line for each other reading, unless an undamaged file has that line already, and
   no other lines. That the line has the reading's exact time, flue and temperature is only tested.
@@ -207,10 +210,13 @@ CRC-32, which catch accidents and not forgery.
   commands. Without strace, that part is reported as skipped.
 - That an older catalog never matches the stamp, and so is refused, and that no fault or other
   command causes that refusal. Also that a store with no stamp opens, and the rescue above.
-- That valid commands are accepted, and that the reserve keeps holds and expiry working.
+- That valid commands are accepted.
+- All that "A full disk" says. Generated holds and earlier versions' stores are tried on a simulated
+  disk that counts blocks, with the catalog near a block's end. So is a kill in a hold.
 - What `read`, `check` and `status` show, which copies `restore` finds good, the other messages and
   the other exit codes. Generated commands, damage and backups are compared with a plain model of
   the store, and the rest have examples.
+- That `check` and `hold` give the reason for each file that they couldn't read.
 - That a damaged file stays untouched, and that a command beside `read` or `check` causes no false
   alarm.
 - Parsing, refusing input that's cut short or a hold's name that's a date, finding a time's day,
