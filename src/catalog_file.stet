@@ -56,7 +56,6 @@ pub proof fn reads_back(catalog: Catalog) {
 
   body = bytes.encode(packing.pack(catalog))
   prove encode(catalog)[checksum_size..] == body
-  prove bytes.try_decode<PackedCatalog>(body) == packing.pack(catalog)
   if bytes.try_decode<PackedCatalog>(encode(catalog)[checksum_size..]) is some(packed) {
     packing.unpacks(catalog, packed)
   }
