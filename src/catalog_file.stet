@@ -221,11 +221,11 @@ test "a catalog reads back, unless a byte has changed" (catalog: Catalog, at: Si
   expect decode(saved) == if flip == 0 { some(catalog) } else { none }
 }
 
+// `expire` takes only days that `discard` would, so this covers whichever it chooses.
 test "making room never adds much to a catalog" (
   catalog: Catalog,
   limits: Limits,
-  today: Day,
-  discarded: Size,
+  is_discarded: [Bool; 8],
   released: Size,
 ) {
   allowed = encode(catalog).size + max_growth
@@ -233,13 +233,13 @@ test "making room never adds much to a catalog" (
   later.set_limits(limits)
   expect encode(later).size <= allowed
 
-  if later.days_in(none).get(discarded % 4) is some(day) {
-    later.discard(day, today) catch _ {}
+  if catalog.holds.get(released % 4) is some(hold) { later.release(hold.name) }
+  expect encode(later).size <= allowed
+
+  last_day = Day.read("9999-12-31") else panic("that's a date")
+  for at, day in catalog.days_in(none) {
+    if not is_discarded[at % 8] or later.is_held(day) or day == last_day { continue }
+    later.discard(day, last_day)
+    expect encode(later).size <= allowed
   }
-
-  expect encode(later).size <= allowed
-
-  if later.holds.get(released % 4) is some(hold) { later.release(hold.name) }
-  _ = later.expire(today)
-  expect encode(later).size <= allowed
 }
