@@ -30,13 +30,15 @@ flues discard 2020-03-01                        # expired 2020-03-01
 ```
 
 Only `expire` applies the limits, so run it daily. It goes by the system's clock. `--max-age 30`
-keeps today and the 30 days before it, in UTC. The quota then takes the oldest unheld days before
-today, until the day files fit.
+keeps today and the 30 days before it. Days end at UTC midnight, whatever offset a reading was
+written with. The quota then takes the oldest unheld days before today, until the day files fit.
 
 `discard DAY` expires that one day now, damaged or sound, and deletes all its files. No `restore`
 brings it back. It prints the day and the store's size, and exits with 0 even if that's over quota.
 A day that has already expired gets the same answer. It refuses today and later days, a day that
-never had readings, and a held day, whose holds you have to release first.
+never had readings, and a held day, even a damaged one, whose holds you have to release first.
+Before you release a period to discard one of its days, hold the days on each side under another
+name.
 
 Each line given to `add` has to end with a line feed, even the last. `add` refuses a reading whose
 UTC day is after tomorrow by the system's clock, held or not, unless that day has readings already.
@@ -87,7 +89,9 @@ This goes for a disk with blocks of 4 KiB, where no other program takes those th
 
 An earlier version's store has only the room that that version set aside. This version's catalog is
 smaller, so that's enough to expire, and usually to hold. It's enough even if an ordinary hold had
-stopped that version's expiry. If a hold with a very long name did, release that one first.
+stopped that version's expiry. If a hold with a very long name did, release that one first. If the
+stopped version was from before stamps, a command that changes nothing says that the disk is full
+and exits with 3, until one has changed the store.
 
 ## The store's folder
 - `2020-03-01.day` has that day's readings, as lines of text. Don't edit it.
@@ -110,7 +114,8 @@ real copies, since a command in a copy made of hard links can cut the original's
 leads out of the folder isn't followed.
 
 Stores and backups from earlier versions work as they are. Once this version has changed a store,
-those versions call its catalog damaged.
+those versions call its catalog damaged. A hold that one of them named like a date stays, and can be
+released.
 
 ### An older catalog
 If the catalog is from before the folder's last confirmed change, every command but `init` says

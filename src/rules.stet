@@ -19,7 +19,7 @@ pub spec fn keeps_readings(was: Catalog, now: Catalog) -> Bool {
   }
 }
 
-// Rule 13. A restore brings in no day and drops none, and leaves the holds alone.
+// Rules 1, 2 and 4. A restore brings in no day and drops none, and leaves the holds alone.
 pub spec fn has_same_days_and_holds(was: Catalog, now: Catalog) -> Bool {
   (every day: Day { now.kept.has(day) == was.kept.has(day) })
     and identical(now.expired, was.expired)
@@ -72,7 +72,7 @@ pub spec fn may_discard(catalog: Catalog, day: Day, today: Day) -> Bool {
   catalog.expired.has(day) or (catalog.kept.has(day) and may_go(day, today, catalog.holds))
 }
 
-// Rule 14. Every other day has just what it had.
+// Rule 1. After a discard, every other day has just what it had.
 pub spec fn keeps_other_days(was: Catalog, now: Catalog, day: Day) -> Bool {
   every other: Day { other == day or now.kept.get(other) == was.kept.get(other) }
 }
