@@ -4,41 +4,21 @@ import codec
 import crc
 import sha256
 import tasks
-import time
 import server/scenarios {
-  CommandResult, check_all_or_nothing, check_concurrent, checkpoint, main_host, move_clock,
-  power_loss, read_file, read_file_bytes, remove_file, run_command, start_command, write_file,
+  CommandResult, check_all_or_nothing, check_concurrent, main_host, power_loss, read_file,
+  read_file_bytes, remove_file, run_command, write_file,
 }
 import ./catalog { Extent, Hold, KeptDay, Limits, Stamp }
 import ./days { Day, Period }
 import ./model { Model, Step, complaint }
-
-fn set_clock(timestamp: Str) {
-  moment = time.parse(timestamp) else panic("that's a time")
-  move_clock(moment - Moment.from_ms(checkpoint().at))
+import ./tests/helpers {
+  Harm, SmallDisk, Steps, add_through_damage, all_files, all_views, back_up, block_size,
+  blocks_used, check_out_of_date, check_step, copy_good_file_back, current_catalog, days_ago, deny,
+  disk_that_fills_now, do_harm, every_command_but_init, fail_one_call, files_of, fill_disk, flues,
+  jan_1, jan_1_is_damaged, jan_2, jan_3, last_jan_1, late_jan_1, late_jan_2, line_on,
+  log_through_damage, out_of_date, output_of, perform, roomy, run_step, set_clock, set_day,
+  set_free_bytes, size_of, with_closed_output, with_store,
 }
-
-// Runs the scene on January 6, 2027, on a machine that has an empty store in the folder s, and an
-// empty backup in b.
-fn with_store(limits: Str, scene: fn()) {
-  scenarios.run(main, autostart: false, () => {
-    set_clock("2027-01-06T12:00:00Z")
-    _ = output_of("init {limits}")
-    back_up()
-    scene()
-  })
-}
-
-fn flues(arguments: Str, input: Str = "") -> CommandResult { run_command("s {arguments}", input) }
-
-// Runs a command that has to succeed with no complaint.
-fn output_of(arguments: Str, input: Str = "") -> Text {
-  ran = flues(arguments, input)
-  expect (ran.exit_code, ran.stderr) == (0, "")
-  ran.stdout
-}
-
-const roomy = "--max-age 30 --quota 1M"
 
 test "a store remembers its limits" with scenarios {
   with_store(roomy, () => {
@@ -80,13 +60,6 @@ test "whatever fails, a store is made whole or not at all" with scenarios {
     check_all_or_nothing("s init {roomy}", reads: ["s status"], ignored_files: made_later)
   })
 }
-
-// Each of these lines takes 35 bytes.
-const jan_1 = "2027-01-01T08:00:00.000Z north 181\n"
-const jan_2 = "2027-01-02T08:00:00.000Z north 182\n"
-const jan_3 = "2027-01-03T08:00:00.000Z north 183\n"
-const late_jan_1 = "2027-01-01T09:00:00.000Z south 171\n"
-const late_jan_2 = "2027-01-02T09:00:00.000Z south 172\n"
 
 test "readings come back in order, by day and by flue" with scenarios {
   with_store(roomy, () => {
@@ -208,8 +181,6 @@ test "a damaged day is reported and left alone, and the others are still read" w
   })
 }
 
-fn deny(path: Str) { main_host().edit_disk((edit disk) => disk.denied.push(path)) }
-
 test "a day that can't be read is reported, and the later ones are still read" with scenarios {
   with_store(roomy, () => {
     _ = output_of("add", "{jan_1}{jan_2}{jan_3}")
@@ -217,22 +188,6 @@ test "a day that can't be read is reported, and the later ones are still read" w
     expect flues("read")
       == complaint(3, "s/2027-01-02.day: access is denied", stdout: "{jan_1}{jan_3}")
   })
-}
-
-type Harm = intact | edited | cut_short | missing | denied | folder
-
-fn do_harm(harm: Harm, path: Str) {
-  match harm {
-    :intact => {}
-    :edited => write_file(path, "2027-01-01T08:00:00.000Z north 999\n")
-    :cut_short => write_file(path, "2027")
-    :missing => remove_file(path)
-    :denied => deny(path)
-    :folder => {
-      remove_file(path)
-      write_file("{path}/inside", "")
-    }
-  }
 }
 
 test "whatever befalls some days' files, read shows all the others and names those" (
@@ -577,8 +532,6 @@ test "whatever fails, a hold or a limit is changed whole or not at all" with sce
   })
 }
 
-fn fill_disk() { main_host().edit_disk((edit disk) => disk.free_bytes = 0) }
-
 test "on a full disk, readings are turned away, but holds and expiry still work" with scenarios {
   with_store("--max-age 3 --quota 1M", () => {
     _ = output_of("add", "{jan_1}{jan_2}{jan_3}")
@@ -602,50 +555,6 @@ test "expiry still works if another program takes the room that a hold has left"
     expect output_of("expire") == "expired 2027-01-02\nsize 70 bytes\n"
   })
 }
-
-const block_size = 4096
-
-fn size_of(path: Str) -> Int { read_file_bytes(path)?.size else 0 }
-
-fn blocks_used() -> Int {
-  main_host()
-    .edit_disk((edit disk) => disk.files.values().sum(file => file.size.ceil_div(block_size)))
-}
-
-// A disk that has just this many blocks. Those that the store frees can be used again.
-data SmallDisk { blocks: Int }
-
-fn disk_that_fills_now() -> SmallDisk { SmallDisk { blocks: blocks_used() } }
-
-// The simulated disk counts bytes. So it gets just the free blocks, and afterward the reserve,
-// which takes what room is left, is brought to the whole blocks that it would have got.
-fn SmallDisk.flues(self, arguments: Str, input: Str = "") -> CommandResult {
-  free_blocks = @blocks - blocks_used()
-  main_host().edit_disk((edit disk) => disk.free_bytes = free_blocks * block_size)
-  ran = flues(arguments, input)
-
-  reserve_blocks = size_of("s/reserve").ceil_div(block_size) - max(blocks_used() - @blocks, 0)
-  main_host().edit_disk((edit disk) => {
-    if disk.files.get("s/reserve")?.size is some(size) and size != reserve_blocks * block_size {
-      disk.files["s/reserve"] = List.filled(reserve_blocks * block_size, u8(0))
-    }
-  })
-
-  ran
-}
-
-fn SmallDisk.output_of(self, arguments: Str) -> Text {
-  ran = @flues(arguments)
-  expect (ran.exit_code, ran.stderr) == (0, "")
-  ran.stdout
-}
-
-fn days_ago(count: Int) -> Day {
-  today = Day.read("2027-01-06") else panic("that's a date")
-  Day(Int(today) - count)
-}
-
-fn line_on(day: Day) -> Text { "{day}T08:00:00.000Z north 180\n" }
 
 // A reading for each of this many days before today, oldest first.
 fn daily_lines(count: Int) -> List<Text> {
@@ -686,18 +595,6 @@ fn SmallDisk.takes_hold(self, name: Str) -> Bool {
 
 fn SmallDisk.check_takes_five_holds(self) {
   for number in 0..5 { expect @takes_hold("inspector-number-00{number}") }
-}
-
-const largest_limits = "limits --max-age 72057594037927936 --quota 72057594037927936"
-
-// The store has January 1 and 2, which aren't held.
-fn SmallDisk.check_can_make_room(self) {
-  for _ in 0..2 { _ = @output_of(largest_limits) }
-  _ = @output_of("expire")
-  _ = @output_of("discard 2027-01-02")
-  _ = @output_of("limits --max-age 4")
-  _ = @output_of("expire")
-  expect files_of("2027-01-01").is_empty()
 }
 
 type CatalogBlocks = Int where 1 <= it <= 3
@@ -751,7 +648,7 @@ test "a batch of many days never takes the room that holds and expiry need" with
   with_store(roomy, () => {
     _ = output_of("add", "{jan_1}{jan_2}")
     free_blocks = 2 * each(3..=14)
-    main_host().edit_disk((edit disk) => disk.free_bytes = free_blocks * block_size)
+    set_free_bytes(free_blocks * block_size)
     ran = flues("add", daily_lines(900).join(""))
     expect ran.exit_code == 0 or (free_blocks < 28 and ran.stderr.ends_with("the disk is full\n"))
 
@@ -808,10 +705,6 @@ test "a store whose catalog is over a megabyte still takes readings" with scenar
   })
 }
 
-fn current_catalog() -> List<u8> { read_file_bytes("s/catalog") else panic("there's a store") }
-
-const out_of_date = "the store's catalog is out of date: put back the newest one"
-
 test "last night's catalog doesn't cost the days that were held since" with scenarios {
   with_store(roomy, () => {
     _ = output_of("add 2020-03-01T08:00:00Z north 182.5")
@@ -830,14 +723,6 @@ test "last night's catalog doesn't cost the days that were held since" with scen
   })
 }
 
-// Runs a command whose output nobody reads, as after `| head`.
-fn with_closed_output(arguments: Str) -> CommandResult {
-  process = start_command("s {arguments}")
-  process.close_output()
-  exit_code = process.wait_for_exit(10s) else panic("the command ends")
-  CommandResult { exit_code, stderr: process.stderr() }
-}
-
 test "a closed pipe loses neither a change nor a warning" with scenarios {
   with_store("--max-age 30 --quota 0", () => {
     _ = output_of("add", "{jan_1}{jan_2}")
@@ -850,45 +735,6 @@ test "a closed pipe loses neither a change nor a warning" with scenarios {
     power_loss()
     expect output_of("read") == jan_2
   })
-}
-
-type Steps = List<Step> where it.size <= 4
-
-fn set_day(today: model.DayOfJanuary) { set_clock("2027-01-0{today}T12:00:00Z") }
-
-fn perform(step: Step) -> CommandResult {
-  if step is :expire_on(today) { set_day(today) }
-  run_step(step)
-}
-
-fn run_step(step: Step) -> CommandResult {
-  match step {
-    :add(batch) => flues("add", batch.map(((day, hour)) => model.line(day, hour)).join(""))
-    :hold(inspector, first, last) => flues("hold {inspector} 2027-01-0{first} 2027-01-0{last}")
-    :release(inspector) => flues("release {inspector}")
-    :set_limits(max_age, quota) => flues("limits --max-age {max_age} --quota {quota}")
-    :expire_on(_) => flues("expire")
-    :discard(day) => flues("discard 2027-01-0{day}")
-    :restore => flues("restore b")
-  }
-}
-
-// Takes the step in both the store and the model, and compares all that a user can see.
-fn check_step(edit expected: Model, step: Step) {
-  expect perform(step) == expected.apply(step)
-  power_loss()
-  expect output_of("read") == expected.listing()
-  expect flues("read 2027-01-01 2027-01-31") == expected.read_january()
-  expect output_of("status") == expected.status()
-
-  // After an expiry, the files have nothing but the readings that are kept.
-  if step is not :expire_on(_) { return }
-  for day in 1..=6 {
-    kept = expected.lines_of(day)
-    on_disk =
-      read_file("s/2027-01-0{day}.day").map(text => text.lines().map(line => "{line}\n").sorted())
-    expect on_disk == if kept.is_empty() { none } else { some(kept) }
-  }
 }
 
 test "the store matches a model, with a power cut after each command" (steps: List<Step>)
@@ -904,37 +750,10 @@ test "the store matches a model, with a full disk for each command but add" (ste
   with_store("--max-age 3 --quota 105", () => {
     var expected = Model { max_age: 3, quota: 105 }
     for step in steps {
-      room = if step is :add(_) { 1_000_000 } else { 0 }
-      main_host().edit_disk((edit disk) => disk.free_bytes = room)
+      set_free_bytes(if step is :add(_) { 1_000_000 } else { 0 })
       check_step(edit expected, step)
     }
   })
-}
-
-fn all_files() -> Map<Text, List<u8>> { main_host().edit_disk((edit disk) => copy disk.files) }
-
-const every_command_but_init: List<Text> = [
-  "status",
-  "read",
-  "check",
-  "restore s",
-  "add 2027-01-06T08:00:00Z north 186",
-  "hold ann 2027-01-06",
-  "release ann",
-  "limits --quota 0",
-  "expire",
-  "discard 2027-01-01",
-]
-
-// Checks that this catalog stops every command, and then puts back the one that was there.
-fn check_out_of_date(catalog: [u8]) {
-  newest = current_catalog()
-  write_file("s/catalog", catalog)
-  files = all_files()
-  for command in every_command_but_init { expect flues(command) == complaint(3, out_of_date) }
-  expect flues("init {roomy}").exit_code == 1
-  expect all_files() == files
-  write_file("s/catalog", newest)
 }
 
 test "a copy of the catalog is refused just if the store has changed since" (
@@ -1399,8 +1218,6 @@ test "check lists the damaged days of its period, and changes nothing" with scen
   })
 }
 
-const jan_1_is_damaged = "the file for 2027-01-01 is damaged"
-
 test "a hold names the damaged days of its period, and holds them" with scenarios {
   with_store(roomy, () => {
     _ = output_of("add", "{jan_1}{jan_2}{jan_3}")
@@ -1438,10 +1255,9 @@ test "whichever call fails, no command calls a sound day damaged without saying 
     with scenarios {
   with_store(roomy, () => {
     log_through_damage()
-    write_file("s/2027-01-01.day", "{jan_1}{late_jan_1}")
+    copy_good_file_back()
     command = each("check", "hold audit 2027-01-01", "read", "add {jan_1.trim()}")
-    failing_call = each(0..60)
-    main_host().edit_disk((edit disk) => disk.failing_calls = [failing_call])
+    fail_one_call()
 
     ran = flues(command)
     if "{ran.stdout}{ran.stderr}".replace("0 damaged", "").contains("damaged") {
@@ -1460,7 +1276,7 @@ test "whatever befalls the files, check and hold give each reason that read does
     with scenarios {
   with_store(roomy, () => {
     log_through_damage()
-    write_file("s/2027-01-01.day", "{jan_1}{late_jan_1}")
+    copy_good_file_back()
     _ = output_of("add", jan_2)
     for at, path in files_of("2027") { do_harm(harms[at], path) }
 
@@ -1478,19 +1294,6 @@ test "a command beside check causes no false alarm" with scenarios {
     (first, second) = each(("s check", other), (other, "s check"))
     check_concurrent(first, second, reads: ["s status"])
   })
-}
-
-const last_jan_1 = "2027-01-01T10:00:00.000Z north 191\n"
-
-// Adds readings for January 1, which is damaged, and returns what's printed.
-fn add_through_damage(lines: Str) -> Text {
-  ran = flues("add", lines)
-  expect (ran.exit_code, ran.stderr) == (0, "flues: {jan_1_is_damaged}\n")
-  ran.stdout
-}
-
-fn files_of(date: Str) -> List<Text> {
-  all_files().keys().filter(path => path.starts_with("s/{date}")).sorted()
 }
 
 test "a damaged day takes readings, even one that matches an unreadable one" with scenarios {
@@ -1535,7 +1338,7 @@ test "once the good file is copied back by hand, each reading is shown once" wit
     _ = output_of("add", "{jan_1}{late_jan_1}")
     remove_file("s/2027-01-01.day")
     _ = add_through_damage("{last_jan_1}{jan_1}")
-    write_file("s/2027-01-01.day", "{jan_1}{late_jan_1}")
+    copy_good_file_back()
 
     expect output_of("read") == "{jan_1}{late_jan_1}{last_jan_1}"
     expect output_of("check") == "checked 1 day, 0 damaged\n"
@@ -1557,36 +1360,15 @@ test "whatever fails, a batch for a damaged day is added whole or not at all" wi
 test "a disk error fails the batch, and isn't taken for damage" with scenarios {
   with_store(roomy, () => {
     _ = output_of("add", jan_1)
-    failing_call = each(0..60)
-    main_host().edit_disk((edit disk) => disk.failing_calls = [failing_call])
+    fail_one_call()
     ran = flues("add", late_jan_1)
     expect not ran.stderr.contains("damaged")
     expect files_of("2027-01-01") == ["s/2027-01-01.day"]
   })
 }
 
-// Copies the store's day files to the folder b, in place of what that had.
-fn back_up() {
-  for path, _ in all_files() {
-    if path.starts_with("b/") { remove_file(path) }
-  }
-
-  write_file("b/label", "backup")
-  for path, contents in all_files() {
-    if path.ends_with(".day") { write_file(path.replace("s/", "b/"), contents) }
-  }
-}
-
 const jan_1_restored = "restored 2027-01-01\n"
 const all_of_jan_1 = "{jan_1}{late_jan_1}{last_jan_1}"
-
-// January 1 is backed up and damaged, and then takes a new reading and an old one.
-fn log_through_damage() {
-  _ = output_of("add", "{jan_1}{late_jan_1}")
-  back_up()
-  do_harm(:edited, "s/2027-01-01.day")
-  _ = add_through_damage("{last_jan_1}{jan_1}")
-}
 
 fn check_jan_1_is_whole() {
   expect output_of("read 2027-01-01") == all_of_jan_1
@@ -1662,7 +1444,7 @@ test "wherever a killed add tore a line, the copy serves just as it does without
     if name.contains("part") {
       do_harm(:edited, "s/2027-01-01.day")
       _ = add_through_damage("{last_jan_1}{late_jan_1}")
-      write_file("s/2027-01-01.day", "{jan_1}{late_jan_1}")
+      copy_good_file_back()
       write_file("b/2027-01-01.day", "{jan_1}{late_jan_1}")
     }
 
@@ -1686,7 +1468,7 @@ test "wherever a killed add tore a line, the copy serves just as it does without
 test "a backup of a day in two files serves again and again" with scenarios {
   with_store(roomy, () => {
     log_through_damage()
-    write_file("s/2027-01-01.day", "{jan_1}{late_jan_1}")
+    copy_good_file_back()
     back_up()
     for _ in 0..3 {
       remove_file("s/2027-01-01.day")
@@ -1791,8 +1573,6 @@ test "no backup brings an expired day back" with scenarios {
   })
 }
 
-const all_views: List<Text> = ["s status", "s read", "s check"]
-
 test "whatever fails, a day is either restored or as it was" with scenarios {
   set_time_limit(120s)
   with_store(roomy, () => {
@@ -1805,7 +1585,7 @@ test "on a full disk, restore leaves the day as it was and nothing behind" with 
   with_store(roomy, () => {
     log_through_damage()
     files = all_files()
-    main_host().edit_disk((edit disk) => disk.free_bytes = 50)
+    set_free_bytes(50)
     ran = flues("restore b")
     expect (ran.exit_code, ran.stdout) == (3, "")
     expect ran.stderr.starts_with("flues: couldn't restore 2027-01-01: ")
@@ -1927,7 +1707,7 @@ test "a day of several files can be read and checked while it grows or expires" 
   set_time_limit(120s)
   with_store("--max-age 3 --quota 1M", () => {
     log_through_damage()
-    if each(true, false) { write_file("s/2027-01-01.day", "{jan_1}{late_jan_1}") }
+    if each(true, false) { copy_good_file_back() }
     first = each("s check", Concurrent.read.arguments, Concurrent.add_late.arguments)
     second = each(Concurrent.add_other, Concurrent.expire, Concurrent.discard).arguments
     check_concurrent(first, second, reads: all_views)
@@ -1937,8 +1717,7 @@ test "a day of several files can be read and checked while it grows or expires" 
 test "a read that fails once doesn't make restore rewrite a sound day" with scenarios {
   with_store(roomy, () => {
     _ = output_of("add", jan_1)
-    failing_call = each(0..60)
-    main_host().edit_disk((edit disk) => disk.failing_calls = [failing_call])
+    fail_one_call()
     expect not flues("restore b").stdout.contains("2027-01-01")
   })
 }
