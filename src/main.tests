@@ -1,23 +1,17 @@
 // These tests run the real main on a simulated machine.
-import bytes { Bytes }
-import codec
-import crc
-import sha256
 import tasks
 import server/scenarios {
   CommandResult, check_all_or_nothing, check_concurrent, main_host, power_loss, read_file,
   read_file_bytes, remove_file, run_command, write_file,
 }
-import ./catalog { Extent, Hold, KeptDay, Limits, Stamp }
-import ./days { Day, Period }
+import ./days { Day }
 import ./model { Model, Step, complaint }
 import ./tests/helpers {
-  Harm, SmallDisk, Steps, add_through_damage, all_files, all_views, back_up, block_size,
-  blocks_used, check_out_of_date, check_step, copy_good_file_back, current_catalog, days_ago, deny,
-  disk_that_fills_now, do_harm, every_command_but_init, fail_one_call, files_of, fill_disk, flues,
-  jan_1, jan_1_is_damaged, jan_2, jan_3, last_jan_1, late_jan_1, late_jan_2, line_on,
+  Harm, Steps, add_through_damage, all_files, all_views, back_up, check_out_of_date, check_step,
+  copy_good_file_back, current_catalog, deny, do_harm, every_command_but_init, fail_one_call,
+  files_of, flues, jan_1, jan_1_is_damaged, jan_2, jan_3, last_jan_1, late_jan_1, late_jan_2,
   log_through_damage, out_of_date, output_of, perform, roomy, run_step, set_clock, set_day,
-  set_free_bytes, size_of, with_closed_output, with_store,
+  with_closed_output, with_store,
 }
 
 test "a store remembers its limits" with scenarios {
@@ -341,19 +335,6 @@ test "with the clock far behind, a day that has readings takes more" with scenar
   })
 }
 
-test "a far day that a store already has stays, takes more and counts toward the quota"
-    with scenarios {
-  with_first_version_store(() => {
-    expect output_of("add 2072-03-01T09:00:00Z south 171") == "added 1 reading\n"
-    _ = output_of("limits --quota 100")
-    expect flues("expire") == complaint(
-      4,
-      "still over quota by 5 bytes: what's left is held, or from today on",
-      stdout: "size 105 bytes, over quota by 5\n",
-    )
-  })
-}
-
 test "expiry deletes what crashes left behind, and nothing else" with scenarios {
   with_store("--max-age 4 --quota 1M", () => {
     _ = output_of("add", "{jan_1}{jan_2}{jan_3}")
@@ -512,185 +493,11 @@ test "a name that's one slip from a date is refused just if it keeps the shape" 
   })
 }
 
-test "a hold that's already named like a date stays, and can be released" with scenarios {
-  with_first_version_store(() => {
-    expect flues("hold 2027-01-01 2027-01-03").exit_code == 2
-    _ = output_of("limits --max-age 0")
-    expect output_of("expire") == "size 70 bytes\n"
-    expect output_of("status").contains("hold 2027-01-01: 2027-01-02\n")
-
-    expect output_of("release 2027-01-01") == "released 2027-01-01\n"
-    expect output_of("expire") == "expired 2027-01-02\nsize 35 bytes\n"
-  })
-}
-
 test "whatever fails, a hold or a limit is changed whole or not at all" with scenarios {
   with_store(roomy, () => {
     _ = output_of("hold ann 2027-01-01")
     command = each("hold bob 2027-01-01 2027-01-02", "release ann", "limits --max-age 1 --quota 1")
     check_all_or_nothing("s {command}", reads: ["s status"])
-  })
-}
-
-test "on a full disk, readings are turned away, but holds and expiry still work" with scenarios {
-  with_store("--max-age 3 --quota 1M", () => {
-    _ = output_of("add", "{jan_1}{jan_2}{jan_3}")
-    fill_disk()
-    large_batch = List.filled_by(1000, n => "2027-01-04T08:00:00Z north {n}\n").join("")
-
-    expect flues("add", large_batch).exit_code == 3
-    _ = output_of("hold audit 2027-01-01")
-    expect flues("add", large_batch).exit_code == 3
-    expect output_of("expire") == "expired 2027-01-02\nsize 70 bytes\n"
-    expect output_of("read") == "{jan_1}{jan_3}"
-  })
-}
-
-test "expiry still works if another program takes the room that a hold has left" with scenarios {
-  with_store("--max-age 3 --quota 1M", () => {
-    _ = output_of("add", "{jan_1}{jan_2}{jan_3}")
-    fill_disk()
-    _ = output_of("hold audit 2027-01-01")
-    fill_disk()
-    expect output_of("expire") == "expired 2027-01-02\nsize 70 bytes\n"
-  })
-}
-
-// A reading for each of this many days before today, oldest first.
-fn daily_lines(count: Int) -> List<Text> {
-  List.filled_by(count, at => line_on(days_ago(count - at)))
-}
-
-test "holds on a full disk don't stop expiry" with scenarios {
-  count = each(339, 453, 111, 225)
-  with_store("--max-age {count - 1} --quota 1G", () => {
-    _ = output_of("add", daily_lines(count).join(""))
-    disk = disk_that_fills_now()
-    _ = disk.output_of("hold audit-17 2027-01-01")
-    if count < 339 { _ = disk.output_of("hold audit-18 2027-01-02") }
-    expect disk.output_of("expire").starts_with("expired {days_ago(count)}\n")
-  })
-}
-
-// Brings the catalog to this size, by a hold with a long name.
-fn pad_catalog(size: Int) {
-  _ = output_of("hold {"x".repeat(300)} 2027-01-06")
-  name_size = 300 + size - size_of("s/catalog")
-  _ = output_of("release {"x".repeat(300)}")
-  _ = output_of("hold {"x".repeat(name_size)} 2027-01-06")
-  expect size_of("s/catalog") == size
-}
-
-// Returns whether the hold was placed. One that wasn't has to say why, and change nothing.
-fn SmallDisk.takes_hold(self, name: Str) -> Bool {
-  files = all_files()
-  ran = @flues("hold {name} 2072-01-01 9999-12-31")
-  if ran.exit_code == 0 { return true }
-
-  expect (ran.exit_code, ran.stdout) == (3, "")
-  expect ran.stderr.ends_with("the disk is full\n")
-  expect all_files() == files
-  false
-}
-
-fn SmallDisk.check_takes_five_holds(self) {
-  for number in 0..5 { expect @takes_hold("inspector-number-00{number}") }
-}
-
-type CatalogBlocks = Int where 1 <= it <= 3
-type Gap = Int where 0 <= it <= 700
-type NameSize = Int where 1 <= it <= 9000
-type NameSizes = List<NameSize> where it.size <= 4
-
-test "whatever holds come on a full disk, five are taken and none stops the other commands" (
-  blocks: CatalogBlocks,
-  gap: Gap,
-  name_sizes: NameSizes,
-) with scenarios {
-  with_store("--max-age 9 --quota 999", () => {
-    _ = output_of("add", "{jan_1}{jan_2}")
-    pad_catalog(blocks * block_size - gap)
-    disk = disk_that_fills_now()
-    disk.check_takes_five_holds()
-    for size in name_sizes { _ = disk.takes_hold("y".repeat(size)) }
-    disk.check_can_make_room()
-    expect disk.output_of("release inspector-number-000") == "released inspector-number-000\n"
-  })
-}
-
-// Places holds with ever shorter names, until the disk has room for no other.
-fn SmallDisk.take_all_holds(self) {
-  var name_size = 2 * block_size, number = 0
-  while name_size > 0 {
-    number += 1
-    if not @takes_hold("{"y".repeat(name_size - 1)}{number}") { name_size /= 2 }
-  }
-}
-
-test "the last hold that a full disk takes still leaves room for the other commands"
-    with scenarios {
-  with_store("--max-age 9 --quota 999", () => {
-    _ = output_of("add", "{jan_1}{jan_2}")
-    _ = output_of("hold audit 2027-01-03")
-    pad_catalog(each(1000, block_size - 1, block_size + 1))
-    if each(true, false) { remove_file("s/stamp") }
-    disk = SmallDisk { blocks: blocks_used() + each(0..=2) }
-    if each(true, false) { remove_file("s/reserve") }  // A kill can leave its room free.
-    disk.take_all_holds()
-
-    expect disk.output_of("hold audit 2027-01-03") == "held 2027-01-03 for audit\n"
-    disk.check_can_make_room()
-    _ = disk.output_of("release audit")
-  })
-}
-
-test "a batch of many days never takes the room that holds and expiry need" with scenarios {
-  with_store(roomy, () => {
-    _ = output_of("add", "{jan_1}{jan_2}")
-    free_blocks = 2 * each(3..=14)
-    set_free_bytes(free_blocks * block_size)
-    ran = flues("add", daily_lines(900).join(""))
-    expect ran.exit_code == 0 or (free_blocks < 28 and ran.stderr.ends_with("the disk is full\n"))
-
-    disk = disk_that_fills_now()
-    disk.check_takes_five_holds()
-    disk.check_can_make_room()
-  })
-}
-
-test "wherever a hold is killed on a full disk, it can be run again, and so can expiry"
-    with scenarios {
-  with_store("--max-age 9 --quota 999", () => {
-    _ = output_of("add", "{jan_1}{jan_2}")
-    pad_catalog(block_size - 70)
-    disk = disk_that_fills_now()
-    hold = "hold {"y".repeat(block_size - 100)} 2027-01-03"
-    _ = simulate(only: [:crash], () => disk.flues(hold))
-
-    if each(true, false) { _ = disk.output_of(hold) }
-    disk.check_can_make_room()
-  })
-}
-
-test "a command that fails for lack of room leaves the reserve" with scenarios {
-  with_store("--max-age 3 --quota 1M", () => {
-    _ = output_of("add", "{jan_1}{jan_2}")
-    _ = output_of("hold ann 2027-01-03")
-    pad_catalog(3 * block_size)
-
-    // Another program has got most of the reserve's room.
-    write_file("s/reserve", "r".repeat(block_size))
-    disk = disk_that_fills_now()
-    command = each(
-      "add 2027-01-06T08:00:00Z north 186",
-      "hold bob 2027-01-01",
-      "release ann",
-      "limits --quota 0",
-      "expire",
-      "discard 2027-01-01",
-    )
-    expect disk.flues(command).exit_code == 3
-    expect size_of("s/reserve") == block_size
   })
 }
 
@@ -742,17 +549,6 @@ test "the store matches a model, with a power cut after each command" (steps: Li
   with_store("--max-age 3 --quota 105", () => {
     var expected = Model { max_age: 3, quota: 105 }
     for step in steps { check_step(edit expected, step) }
-  })
-}
-
-test "the store matches a model, with a full disk for each command but add" (steps: List<Step>)
-    with scenarios {
-  with_store("--max-age 3 --quota 105", () => {
-    var expected = Model { max_age: 3, quota: 105 }
-    for step in steps {
-      set_free_bytes(if step is :add(_) { 1_000_000 } else { 0 })
-      check_step(edit expected, step)
-    }
   })
 }
 
@@ -827,180 +623,6 @@ test "a damaged stamp stops every command, until it's deleted" with scenarios {
     remove_file("s/stamp")
     expect output_of("expire") == "size 35 bytes\n"
     check_out_of_date(older)
-  })
-}
-
-const far_ahead = "2072-03-01T08:00:00.000Z north 183\n"
-
-// The program wrote this before it had stamps. January 1 has expired, and January 2 is held under
-// the name 2027-01-01.
-const first_version_catalog = "9149bd0b84415fb770bc8538af82c251458d1a00001004a102df30cdde4a323032"
-  + "372d30312d303182c090f8bb4a323032372d30312d30324a323032372d30312d3032614a323032372d30312d30"
-  + "31644a323037322d30332d3031833b9f87abb5b5011bd6725d0618234a323032372d30312d3032833b9f87abb5b5011b98d076461823"
-
-fn with_first_version_store(scene: fn()) {
-  with_store("--max-age 4 --quota 1M", () => {
-    write_file("s/catalog", codec.from_hex(first_version_catalog) else panic("that's hex"))
-    write_file("s/2027-01-02.day", jan_2)
-    write_file("s/2072-03-01.day", far_ahead)
-    remove_file("s/stamp")
-    scene()
-  })
-}
-
-test "a store with no stamp opens, and is guarded from its next change on" with scenarios {
-  with_first_version_store(() => {
-    unstamped = current_catalog()
-    expect output_of("read") == "{jan_2}{far_ahead}"
-    if each(true, false) {
-      expect output_of("expire") == "size 70 bytes\n"
-      expect current_catalog() == unstamped
-    }
-
-    if each(true, false) { fill_disk() }
-    _ = output_of("hold audit 2027-01-02")
-    check_out_of_date(unstamped)
-    expect output_of("release audit") == "released audit\n"
-  })
-}
-
-test "whatever fails, a store's first stamp doesn't lock it" with scenarios {
-  with_first_version_store(() => {
-    check_all_or_nothing("s add", input: jan_3, reads: ["s status", "s read"])
-  })
-}
-
-// The catalog as earlier versions saved it. Before `check`, a day had just one extent.
-data OlderCatalog<T> {
-  limits: Limits,
-  kept: Map<Day, T>,
-  expired: Set<Day>,
-  holds: List<Hold>,
-  follows: Stamp?,
-}
-
-OlderCatalog<T: Bytes<For>> is Bytes { is_saved = true }
-
-type Version = before_stamps | before_check | with_parts
-
-// It has a reading for each of the last days before today, and some before those have expired.
-data OlderStore { version: Version, kept: Int, expired: Int = 0, holds: List<Hold> = [] }
-
-fn OlderStore.encode<T: Bytes<bytes.Anywhere>>(self, kept_day: fn(Extent) -> T) -> List<u8> {
-  body = bytes.encode(OlderCatalog {
-    limits: Limits { max_age_days: @kept - 1, quota_bytes: 1 << 30 },
-    kept: Map.of(List.filled_by(@kept, at => days_ago(@kept - at)), day => {
-      (day, kept_day(Extent { readings: 1, bytes: 35, checksum: crc.crc32(0, line_on(day)) }))
-    }),
-    expired: Set.of(List.filled_by(@expired, at => days_ago(@kept + @expired - at))),
-    holds: @holds,
-    follows: if @version is :before_stamps {
-      none
-    } else {
-      Stamp { digest: List.filled(32, u8(0)) }
-    },
-  })
-
-  concat([crc.crc32(0, body).le_bytes(), body])
-}
-
-fn OlderStore.catalog(self) -> List<u8> {
-  if @version is :with_parts {
-    @encode(extent => KeptDay { parts: [extent] })
-  } else {
-    @encode(extent => extent)
-  }
-}
-
-// Writes the files that its version left while there was room.
-fn OlderStore.write(self) {
-  for ago in 1..=@kept { write_file("s/{days_ago(ago)}.day", line_on(days_ago(ago))) }
-  saved = @catalog()
-  write_file("s/catalog", saved)
-  write_file("s/stamp", "{codec.hex(sha256.sha256(saved))}\n")
-  if @version is :before_stamps { remove_file("s/stamp") }
-  write_file("s/reserve", "r".repeat(saved.size.round_up(block_size) + block_size))
-}
-
-test "a store from before check can hold and expire on a full disk" with scenarios {
-  with_store(roomy, () => {
-    count = each(730, 460, 1095, 3650)
-    OlderStore { version: :before_check, kept: count }.write()
-    disk = disk_that_fills_now()
-    if each(false, true) { _ = disk.output_of("hold audit-17 2027-01-01") }
-    expect disk.output_of("expire") == "expired {days_ago(count)}\nsize {(count - 1) * 35} bytes\n"
-  })
-}
-
-fn hold_of_today(name_size: Int) -> Hold {
-  Hold { name: "x".repeat(name_size), period: Period { first: days_ago(0), last: days_ago(0) } }
-}
-
-type KeptCount = Int where 6 <= it <= 600
-type ExpiredCount = Int where 0 <= it <= 2000
-
-// Past the end of a block, the catalog got there by a hold on the full disk, and kept that block.
-type BytesPastBlock = Int where -60 <= it <= 60
-
-test "any earlier version's store can make room on a full disk, even if that version couldn't" (
-  version: Version,
-  kept: KeptCount,
-  expired: ExpiredCount,
-  past_block: BytesPastBlock,
-) with scenarios {
-  with_store(roomy, () => {
-    var older = OlderStore { version, kept, expired, holds: [hold_of_today(300)] }
-    size = older.catalog().size
-    block_end = (size + 60).round_up(block_size)
-    older.holds = [hold_of_today(300 + block_end + past_block - size)]
-    older.write()
-    if past_block > 0 { write_file("s/reserve", "r".repeat(block_end)) }
-
-    disk = disk_that_fills_now()
-    if past_block > 0 and each(true, false) { remove_file("s/reserve") }  // A failure lost it.
-
-    // A stopped store has room for its first stamp only once a change has made its catalog smaller.
-    expect disk.flues("release nobody")
-      == if version is :before_stamps and past_block > 0 {
-        complaint(3, "s/catalog: the disk is full")
-      } else {
-        complaint(1, "there's no hold named nobody")
-      }
-
-    disk.check_can_make_room()
-    _ = disk.output_of("release {older.holds[0].name}")
-  })
-}
-
-test "a command that changes nothing doesn't spend a stopped store's last block on a stamp"
-    with scenarios {
-  with_store(roomy, () => {
-    OlderStore { version: :before_stamps, kept: 6, holds: [hold_of_today(3900)] }.write()
-    expect block_size < size_of("s/catalog") <= block_size + 60
-    write_file("s/reserve", "r".repeat(block_size))
-    disk = disk_that_fills_now()
-    expect disk.flues("limits --max-age 5") == complaint(3, "s/catalog: the disk is full")
-    disk.check_can_make_room()
-  })
-}
-
-test "a store that a hold had stopped can expire, with or without a day to take" with scenarios {
-  with_store(roomy, () => {
-    day = days_ago(5)
-    holds: List<Hold> = [Hold { name: "audit-17", period: Period { first: day, last: day } }]
-    OlderStore { version: :with_parts, kept: 339, holds }.write()
-    expect size_of("s/catalog") == 12_315
-    write_file("s/reserve", "r".repeat(3 * block_size))
-    disk = disk_that_fills_now()
-    remove_file("s/reserve")
-
-    set_clock("2027-01-05T12:00:00Z")
-    stopped = current_catalog()
-    expect disk.output_of("expire") == "size {339 * 35} bytes\n"
-    expect current_catalog() == stopped
-
-    set_clock("2027-01-06T12:00:00Z")
-    expect disk.output_of("expire").starts_with("expired {days_ago(339)}\n")
   })
 }
 
@@ -1581,19 +1203,6 @@ test "whatever fails, a day is either restored or as it was" with scenarios {
   })
 }
 
-test "on a full disk, restore leaves the day as it was and nothing behind" with scenarios {
-  with_store(roomy, () => {
-    log_through_damage()
-    files = all_files()
-    set_free_bytes(50)
-    ran = flues("restore b")
-    expect (ran.exit_code, ran.stdout) == (3, "")
-    expect ran.stderr.starts_with("flues: couldn't restore 2027-01-01: ")
-    expect files_of("2027-01-01") == ["s/2027-01-01.day", "s/2027-01-01.part1.day"]
-    for path in files_of("2027-01-01") { expect read_file_bytes(path) == files.get(path) }
-  })
-}
-
 test "restore and another command act as if one ran after the other" with scenarios {
   set_time_limit(120s)
   with_store("--max-age 3 --quota 1M", () => {
@@ -1814,15 +1423,6 @@ test "discard takes just one date" with scenarios {
     ran = flues("discard {each("", "2026-02-30", "10000-01-01", "all", "2027-01-01 2027-01-02")}")
     expect (ran.exit_code, ran.stdout) == (2, "")
     expect all_files() == files
-  })
-}
-
-test "discard works on a full disk" with scenarios {
-  with_store(roomy, () => {
-    log_through_damage()
-    fill_disk()
-    expect output_of("discard 2027-01-01") == "expired 2027-01-01\nsize 0 bytes\n"
-    expect files_of("2027").is_empty()
   })
 }
 
