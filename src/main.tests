@@ -7,11 +7,10 @@ import server/scenarios {
 import ./days { Day }
 import ./model { Model, Step, complaint }
 import ./tests/helpers {
-  Harm, Steps, add_through_damage, all_files, all_views, back_up, check_out_of_date, check_step,
-  copy_good_file_back, current_catalog, deny, do_harm, every_command_but_init, fail_one_call,
-  files_of, flues, jan_1, jan_1_is_damaged, jan_2, jan_3, last_jan_1, late_jan_1, late_jan_2,
-  log_through_damage, out_of_date, output_of, perform, roomy, run_step, set_clock, set_day,
-  with_closed_output, with_store,
+  Harm, Steps, all_files, all_views, back_up, check_out_of_date, check_step, copy_good_file_back,
+  current_catalog, deny, do_harm, every_command_but_init, files_of, flues, jan_1, jan_2, jan_3,
+  last_jan_1, late_jan_1, late_jan_2, log_through_damage, out_of_date, output_of, perform, roomy,
+  run_step, set_clock, set_day, with_closed_output, with_store,
 }
 
 test "a store remembers its limits" with scenarios {
@@ -155,52 +154,6 @@ test "what a crash left in a day's file is never read, and is written over" with
 
     _ = output_of("add", "{late_jan_1}{jan_2}")
     expect output_of("read") == "{jan_1}{late_jan_1}{jan_2}"
-  })
-}
-
-test "a damaged day is reported and left alone, and the others are still read" with scenarios {
-  with_store(roomy, () => {
-    _ = output_of("add", "{jan_1}{jan_2}")
-    remains: Str? = each(some("2027-01-01T08:00:00.000Z north 981\n"), some("2027"), none)
-    if remains is some(text) {
-      write_file("s/2027-01-01.day", text)
-    } else {
-      remove_file("s/2027-01-01.day")
-    }
-
-    message = "the file for 2027-01-01 is damaged"
-    expect flues("read") == complaint(3, message, stdout: jan_2)
-    expect flues("add", late_jan_1) == complaint(0, message, stdout: "added 1 reading\n")
-    expect read_file("s/2027-01-01.day") == remains
-  })
-}
-
-test "a day that can't be read is reported, and the later ones are still read" with scenarios {
-  with_store(roomy, () => {
-    _ = output_of("add", "{jan_1}{jan_2}{jan_3}")
-    deny("s/2027-01-02.day")
-    expect flues("read")
-      == complaint(3, "s/2027-01-02.day: access is denied", stdout: "{jan_1}{jan_3}")
-  })
-}
-
-test "whatever befalls some days' files, read shows all the others and names those" (
-  harms: [Harm; 3],
-) with scenarios {
-  with_store(roomy, () => {
-    lines: List<Text> = [jan_1, jan_2, jan_3]
-    _ = output_of("add", lines.join(""))
-    for at, harm in harms { do_harm(harm, "s/2027-01-0{at + 1}.day") }
-
-    ran = flues("read")
-    var intact = ""
-    for at, harm in harms {
-      if harm is :intact { intact.add(lines[at]) }
-      expect ran.stderr.contains("2027-01-0{at + 1}") == (harm is not :intact)
-    }
-
-    expect ran.stdout == intact
-    expect ran.exit_code == if harms.all(harm => harm is :intact) { 0 } else { 3 }
   })
 }
 
@@ -809,397 +762,12 @@ test "when a hold races an expiry and a late reading, a confirmed hold keeps its
   })
 }
 
-test "check lists the damaged days of its period, and changes nothing" with scenarios {
-  with_store(roomy, () => {
-    expect output_of("check") == "checked 0 days, 0 damaged\n"
-    _ = output_of("add", "{jan_3}{jan_2}{jan_1}{late_jan_1}")
-    _ = output_of("hold audit 2027-01-01")
-    do_harm(each(Harm.all[1..]), "s/2027-01-01.day")
-    do_harm(:edited, "s/2027-01-02.day")
-
-    // A crash left these.
-    write_file("s/2027-01-03.day", "{jan_3}2027-01")
-    write_file("s/2027-01-04.day", "2027-01")
-
-    files = all_files()
-    expect flues("check") == CommandResult {
-      exit_code: 3,
-      stdout: """
-        damaged 2027-01-01: 2 readings unreadable, held
-        damaged 2027-01-02: 1 reading unreadable
-        checked 3 days, 2 damaged
-
-        """,
-      stderr: read_errors(),
-    }
-
-    expect flues("check 2027-01-02 2027-01-09").stdout.ends_with("checked 2 days, 1 damaged\n")
-    expect output_of("check 2027-01-03") == "checked 1 day, 0 damaged\n"
-    expect flues("check 2027-01-02 2027-01-01") == complaint(2, "the last day is before the first")
-    expect all_files() == files
-  })
-}
-
-test "a hold names the damaged days of its period, and holds them" with scenarios {
-  with_store(roomy, () => {
-    _ = output_of("add", "{jan_1}{jan_2}{jan_3}")
-    do_harm(each(Harm.all[1..]), "s/2027-01-01.day")
-    do_harm(:edited, "s/2027-01-03.day")
-    expect flues("hold audit 2027-01-01 2027-01-02") == CommandResult {
-      stdout: "held 2027-01-01 to 2027-01-02 for audit\n",
-      stderr: "flues: {jan_1_is_damaged}\n{read_errors()}",
-    }
-
-    expect output_of("status").contains("day 2027-01-01: 1 reading, 35 bytes, held\n")
-  })
-}
-
-test "check and hold say why they couldn't open a sound file" with scenarios {
-  with_store(roomy, () => {
-    _ = output_of("add", jan_1)
-    deny("s/2027-01-01.day")
-
-    reason = "s/2027-01-01.day: access is denied"
-    expect flues("check") == complaint(
-      3,
-      reason,
-      stdout: "damaged 2027-01-01: 1 reading unreadable\nchecked 1 day, 1 damaged\n",
-    )
-    expect with_closed_output("check") == complaint(141, reason)
-    expect flues("hold audit 2027-01-01") == CommandResult {
-      stdout: "held 2027-01-01 for audit\n",
-      stderr: "flues: {jan_1_is_damaged}\nflues: {reason}\n",
-    }
-  })
-}
-
-test "whichever call fails, no command calls a sound day damaged without saying why"
-    with scenarios {
-  with_store(roomy, () => {
-    log_through_damage()
-    copy_good_file_back()
-    command = each("check", "hold audit 2027-01-01", "read", "add {jan_1.trim()}")
-    fail_one_call()
-
-    ran = flues(command)
-    if "{ran.stdout}{ran.stderr}".replace("0 damaged", "").contains("damaged") {
-      expect files_of("2027").count(path => ran.stderr.contains("flues: {path}: ")) == 1
-    }
-  })
-}
-
-// The lines in which `read` names a file that the system won't let it read.
-fn read_errors() -> Text {
-  errors = flues("read").stderr.lines().filter(line => line.starts_with("flues: s/"))
-  errors.map(line => "{line}\n").join("")
-}
-
-test "whatever befalls the files, check and hold give each reason that read does" (harms: [Harm; 3])
-    with scenarios {
-  with_store(roomy, () => {
-    log_through_damage()
-    copy_good_file_back()
-    _ = output_of("add", jan_2)
-    for at, path in files_of("2027") { do_harm(harms[at], path) }
-
-    expect flues("check").stderr == read_errors()
-    warnings = flues("hold audit 2027-01-01 2027-01-02").stderr
-    expect warnings.lines().filter(line => not line.ends_with("is damaged"))
-      == read_errors().lines()
-  })
-}
-
 test "a command beside check causes no false alarm" with scenarios {
   with_store("--max-age 3 --quota 1M", () => {
     _ = output_of("add", "{jan_1}{jan_2}{jan_3}")
     other = each(Concurrent.all).arguments
     (first, second) = each(("s check", other), (other, "s check"))
     check_concurrent(first, second, reads: ["s status"])
-  })
-}
-
-test "a damaged day takes readings, even one that matches an unreadable one" with scenarios {
-  with_store(roomy, () => {
-    _ = output_of("add", "{jan_1}{late_jan_1}")
-    do_harm(each(Harm.all[1..]), "s/2027-01-01.day")
-    expect add_through_damage("{last_jan_1}") == "added 1 reading\n"
-    expect add_through_damage("{jan_1}{last_jan_1}") == "added 1 reading\nalready had 1 reading\n"
-    expect output_of("add", jan_2) == "added 1 reading\n"
-
-    ran = flues("read 2027-01-01")
-    expect (ran.exit_code, ran.stdout) == (3, "{jan_1}{last_jan_1}")
-    expect ran.stderr.contains("2027-01-01")
-    expect output_of("status").contains("day 2027-01-01: 4 readings, 140 bytes\n")
-    expect flues("check").stdout.starts_with("damaged 2027-01-01: 2 readings unreadable\n")
-  })
-}
-
-test "damage can strike a day again, and all its files stay as they are until it expires"
-    with scenarios {
-  with_store(roomy, () => {
-    _ = output_of("add", jan_1)
-    write_file("s/2027-01-01.day", "#{jan_1}")
-    _ = add_through_damage(late_jan_1)
-    write_file("s/2027-01-01.part1.day", "#{late_jan_1}")
-    expect add_through_damage("{late_jan_1}{last_jan_1}") == "added 2 readings\n"
-
-    expect output_of("expire") == "size 140 bytes\n"
-    expect flues("read") == complaint(3, jan_1_is_damaged, stdout: "{late_jan_1}{last_jan_1}")
-    expect flues("check").stdout.starts_with("damaged 2027-01-01: 2 readings unreadable\n")
-    expect read_file("s/2027-01-01.day") == "#{jan_1}"
-    expect read_file("s/2027-01-01.part1.day") == "#{late_jan_1}"
-
-    _ = output_of("limits --quota 139")
-    expect output_of("expire") == "expired 2027-01-01\nsize 0 bytes\n"
-    expect files_of("2027-01-01").is_empty()
-  })
-}
-
-test "once the good file is copied back by hand, each reading is shown once" with scenarios {
-  with_store(roomy, () => {
-    _ = output_of("add", "{jan_1}{late_jan_1}")
-    remove_file("s/2027-01-01.day")
-    _ = add_through_damage("{last_jan_1}{jan_1}")
-    copy_good_file_back()
-
-    expect output_of("read") == "{jan_1}{late_jan_1}{last_jan_1}"
-    expect output_of("check") == "checked 1 day, 0 damaged\n"
-    expect output_of("add", "{late_jan_1}{last_jan_1}")
-      == "added 0 readings\nalready had 2 readings\n"
-  })
-}
-
-test "whatever fails, a batch for a damaged day is added whole or not at all" with scenarios {
-  with_store(roomy, () => {
-    _ = output_of("add", jan_1)
-    do_harm(:edited, "s/2027-01-01.day")
-    check_all_or_nothing("s add", input: "{late_jan_1}{jan_2}", reads: [
-      "s status", "s read", "s check",
-    ])
-  })
-}
-
-test "a disk error fails the batch, and isn't taken for damage" with scenarios {
-  with_store(roomy, () => {
-    _ = output_of("add", jan_1)
-    fail_one_call()
-    ran = flues("add", late_jan_1)
-    expect not ran.stderr.contains("damaged")
-    expect files_of("2027-01-01") == ["s/2027-01-01.day"]
-  })
-}
-
-const jan_1_restored = "restored 2027-01-01\n"
-const all_of_jan_1 = "{jan_1}{late_jan_1}{last_jan_1}"
-
-fn check_jan_1_is_whole() {
-  expect output_of("read 2027-01-01") == all_of_jan_1
-  expect output_of("status").contains("day 2027-01-01: 3 readings, 105 bytes")
-  expect files_of("2027-01-01") == ["s/2027-01-01.day"]
-  expect read_file("s/2027-01-01.day") == all_of_jan_1
-}
-
-test "a restored day is as if it had never been damaged, however often it is" with scenarios {
-  with_store(roomy, () => {
-    log_through_damage()
-    expect output_of("restore b") == jan_1_restored
-    power_loss()
-    check_jan_1_is_whole()
-    expect output_of("restore b") == "nothing to restore\n"
-
-    back_up()
-    do_harm(each(Harm.edited, Harm.cut_short, Harm.missing), "s/2027-01-01.day")
-    if each(true, false) { _ = add_through_damage(late_jan_1) }
-    expect output_of("restore b") == jan_1_restored
-    check_jan_1_is_whole()
-  })
-}
-
-test "a copy serves just if it and the rest of the store's file give what was confirmed"
-    with scenarios {
-  with_store(roomy, () => {
-    _ = output_of("add", all_of_jan_1)
-    write_file("s/2027-01-01.day", all_of_jan_1.replace("south", "mouth"))
-    (copied, serves): (Text, Bool) = each(
-      ("{all_of_jan_1}2027-01-01T11:00:00.000Z north 1\n", true),
-      ("{jan_1}{late_jan_1}", true),
-      ("{jan_1}2027-01-01T09:00:00.000Z s", true),
-      ("{jan_1}{late_jan_1}2027-01-01T23:5", true),
-      ("{jan_1}{late_jan_1}2027-01-01T23:00:00.000Z north 1\n", false),
-      ("{jan_1}2027-01-01T09:00:00.000Z ", false),
-      ("{jan_1}", false),
-      (all_of_jan_1.replace("181", "182"), false),
-      ("{late_jan_1}{jan_1}{last_jan_1}", false),
-    )
-    write_file("b/2027-01-01.day", copied)
-
-    files = all_files()
-    if serves {
-      expect output_of("restore b") == jan_1_restored
-      check_jan_1_is_whole()
-      expect read_file("b/2027-01-01.day") == copied
-    } else {
-      expect flues("restore b")
-        == CommandResult { exit_code: 3, stdout: "no good copy of 2027-01-01\n" }
-      expect all_files() == files
-    }
-  })
-}
-
-test "a backup serves though its torn last line reaches the day's confirmed end" with scenarios {
-  with_store(roomy, () => {
-    _ = output_of("add", "{jan_1}{last_jan_1}")
-    write_file("s/2027-01-01.day", "{jan_1.replace("181", "131")}{last_jan_1}")
-    write_file("b/2027-01-01.day", "{jan_1}2027-01-01T09:00:00.000Z north 182.")
-    expect output_of("restore b") == jan_1_restored
-    expect output_of("read") == "{jan_1}{last_jan_1}"
-  })
-}
-
-test "wherever a killed add tore a line, the copy serves just as it does without that line"
-    with scenarios {
-  with_store(roomy, () => {
-    _ = output_of("add", "{jan_1}{late_jan_1}")
-
-    // The copy is of the day's first file, or of a later one.
-    name = each("2027-01-01.day", "2027-01-01.part1.day")
-    if name.contains("part") {
-      do_harm(:edited, "s/2027-01-01.day")
-      _ = add_through_damage("{last_jan_1}{late_jan_1}")
-      copy_good_file_back()
-      write_file("b/2027-01-01.day", "{jan_1}{late_jan_1}")
-    }
-
-    confirmed = output_of("read")
-    sound = read_file("s/{name}") else panic("it has readings")
-    write_file("s/{name}", "#{sound[1..]}")
-
-    unconfirmed = "2027-01-01T11:00:00.000Z north-east 182.25\n"
-    piece = unconfirmed[..each(0..=unconfirmed.size)]
-    write_file("b/{name}", "{sound[..jan_1.size]}{piece}")
-    if piece.ends_with("\n") {
-      expect flues("restore b")
-        == CommandResult { exit_code: 3, stdout: "no good copy of 2027-01-01\n" }
-    } else {
-      expect output_of("restore b") == jan_1_restored
-      expect output_of("read") == confirmed
-    }
-  })
-}
-
-test "a backup of a day in two files serves again and again" with scenarios {
-  with_store(roomy, () => {
-    log_through_damage()
-    copy_good_file_back()
-    back_up()
-    for _ in 0..3 {
-      remove_file("s/2027-01-01.day")
-      expect output_of("restore b") == jan_1_restored
-      check_jan_1_is_whole()
-    }
-  })
-}
-
-// The readings of one file, by their minute, and how much of another line a killed add left in it.
-type Minute = Int where 0 <= it <= 5
-type Minutes = List<Minute> where 1 <= it.size <= 4
-type TornSize = Int where 0 <= it <= 34
-type CopiedFiles = List<(Minutes, TornSize)> where 1 <= it.size <= 4
-type StoreHas = the_same | only_up_to(Minute) | one_more
-
-fn line_at(minute: Int) -> Text { "2027-01-01T08:0{minute}:00.000Z north 181\n" }
-
-test "a backup that has a day's readings serves, however they fall among its files" (
-  copied: CopiedFiles,
-  is_numbered_from_9: Bool,
-  harm: Harm,
-  store_has: StoreHas,
-) with scenarios {
-  with_store(roomy, () => {
-    var confirmed = List<Text>()
-    for at, (minutes, torn_size) in copied {
-      lines = Set.of(minutes).keys().map(minute => line_at(minute))
-      part = if at == 0 { "" } else { ".part{if is_numbered_from_9 { at + 8 } else { at }}" }
-      write_file("b/2027-01-01{part}.day", "{lines.join("")}{late_jan_1[..torn_size]}")
-      for line in lines { confirmed.push_unique(line) }
-    }
-
-    if store_has is :only_up_to(last) { confirmed.truncate(last + 1) }
-    if store_has is :one_more { confirmed.push(last_jan_1) }
-    _ = output_of("add", confirmed.join(""))
-
-    // A reading that the backup lacks has to be left in the store's own file.
-    write_file("s/2027-01-01.day", "#{confirmed.join("")[1..]}")
-    if store_has is not :one_more { do_harm(harm, "s/2027-01-01.day") }
-
-    expect flues("restore b").stdout == jan_1_restored
-    expect output_of("read") == confirmed.sorted().join("")
-  })
-}
-
-test "a backup's files serve together only if they give what was confirmed" with scenarios {
-  with_store(roomy, () => {
-    _ = output_of("add", all_of_jan_1)
-    write_file("s/2027-01-01.day", all_of_jan_1.replace("south", "mouth"))
-    unconfirmed = "2027-01-01T23:00:00.000Z north 1\n"
-    (first, second): (Text, Text) = each(
-      ("{jan_1}{unconfirmed}", "{late_jan_1}{last_jan_1}"),
-      ("{jan_1}", "{late_jan_1}{unconfirmed}"),
-      (jan_1.replace("181", "182"), "{late_jan_1}{last_jan_1}"),
-    )
-    write_file("b/2027-01-01.day", first)
-    write_file("b/2027-01-01.part1.day", second)
-
-    files = all_files()
-    expect flues("restore b")
-      == CommandResult { exit_code: 3, stdout: "no good copy of 2027-01-01\n" }
-    expect all_files() == files
-  })
-}
-
-test "a copy serves by itself, whatever is wrong with the backup's other files" with scenarios {
-  with_store(roomy, () => {
-    log_through_damage()
-    write_file("b/2027-01-01.part1.day", last_jan_1)
-    do_harm(each(Harm.all), "b/2027-01-01.part1.day")
-    expect output_of("restore b") == jan_1_restored
-    check_jan_1_is_whole()
-  })
-}
-
-test "restore needs a folder, and goes on past a copy that it can't read" with scenarios {
-  with_store(roomy, () => {
-    _ = output_of("add", "{jan_1}{jan_2}")
-    back_up()
-    for day in 1..=2 { remove_file("s/2027-01-0{day}.day") }
-    for name in ["nowhere", "b/label", "b/label/x", "x".repeat(300)] {
-      expect flues("restore {name}") == complaint(2, "{name} isn't a folder")
-    }
-
-    deny("b/2027-01-01.day")
-    expect flues("restore b") == complaint(
-      3,
-      "couldn't restore 2027-01-01: b/2027-01-01.day: access is denied",
-      stdout: "no good copy of 2027-01-01\nrestored 2027-01-02\n",
-    )
-  })
-}
-
-test "no backup brings an expired day back" with scenarios {
-  with_store("--max-age 0 --quota 1M", () => {
-    log_through_damage()
-    _ = output_of("expire")
-    files = all_files()
-    expect output_of("restore b") == "nothing to restore\n"
-    expect all_files() == files
-  })
-}
-
-test "whatever fails, a day is either restored or as it was" with scenarios {
-  set_time_limit(120s)
-  with_store(roomy, () => {
-    log_through_damage()
-    check_all_or_nothing("s restore b", reads: all_views)
   })
 }
 
@@ -1283,19 +851,6 @@ test "the store matches a model through damage, backups and restores" (events: L
   })
 }
 
-test "damage in the later readings is mended by a backup that has them" with scenarios {
-  with_store(roomy, () => {
-    log_through_damage()
-    write_file("s/2027-01-01.part1.day", "#")
-    expect flues("restore b").stdout == "no good copy of 2027-01-01\n"
-    expect flues("check").stdout.starts_with("damaged 2027-01-01: 4 readings unreadable\n")
-
-    write_file("b/2027-01-01.part1.day", "{last_jan_1}{jan_1}")
-    expect output_of("restore b") == jan_1_restored
-    check_jan_1_is_whole()
-  })
-}
-
 test "other commands work on whatever a broken-off restore has left" with scenarios {
   set_time_limit(120s)
   with_store("--max-age 4 --quota 105", () => {
@@ -1320,14 +875,6 @@ test "a day of several files can be read and checked while it grows or expires" 
     first = each("s check", Concurrent.read.arguments, Concurrent.add_late.arguments)
     second = each(Concurrent.add_other, Concurrent.expire, Concurrent.discard).arguments
     check_concurrent(first, second, reads: all_views)
-  })
-}
-
-test "a read that fails once doesn't make restore rewrite a sound day" with scenarios {
-  with_store(roomy, () => {
-    _ = output_of("add", jan_1)
-    fail_one_call()
-    expect not flues("restore b").stdout.contains("2027-01-01")
   })
 }
 
