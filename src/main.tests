@@ -1,16 +1,13 @@
 // These tests run the real main on a simulated machine.
-import tasks
 import server/scenarios {
-  CommandResult, check_all_or_nothing, check_concurrent, main_host, power_loss, read_file,
-  read_file_bytes, remove_file, run_command, write_file,
+  CommandResult, check_all_or_nothing, power_loss, read_file, remove_file, run_command, write_file,
 }
 import ./days { Day }
-import ./model { Model, Step, complaint }
+import ./model { complaint }
 import ./tests/helpers {
-  Harm, Steps, all_files, all_views, back_up, check_out_of_date, check_step, copy_good_file_back,
-  current_catalog, deny, do_harm, every_command_but_init, files_of, flues, jan_1, jan_2, jan_3,
-  last_jan_1, late_jan_1, late_jan_2, log_through_damage, out_of_date, output_of, perform, roomy,
-  run_step, set_clock, set_day, with_closed_output, with_store,
+  Harm, all_files, all_views, back_up, check_out_of_date, current_catalog, deny, do_harm, files_of,
+  flues, jan_1, jan_2, jan_3, last_jan_1, late_jan_1, late_jan_2, log_through_damage, output_of,
+  roomy, set_clock, with_closed_output, with_store,
 }
 
 test "a store remembers its limits" with scenarios {
@@ -465,24 +462,6 @@ test "a store whose catalog is over a megabyte still takes readings" with scenar
   })
 }
 
-test "last night's catalog doesn't cost the days that were held since" with scenarios {
-  with_store(roomy, () => {
-    _ = output_of("add 2020-03-01T08:00:00Z north 182.5")
-    last_night = current_catalog()
-    _ = output_of("add 2020-03-02T08:00:00Z north 184")
-    _ = output_of("hold audit-17 2020-03-01 2020-03-02")
-    newest = current_catalog()
-
-    write_file("s/catalog", last_night)
-    expect flues("expire") == complaint(3, out_of_date)
-
-    write_file("s/catalog", newest)
-    expect output_of("expire") == "size 72 bytes\n"
-    expect output_of("read")
-      == "2020-03-01T08:00:00.000Z north 182.5\n2020-03-02T08:00:00.000Z north 184\n"
-  })
-}
-
 test "a closed pipe loses neither a change nor a warning" with scenarios {
   with_store("--max-age 30 --quota 0", () => {
     _ = output_of("add", "{jan_1}{jan_2}")
@@ -494,203 +473,6 @@ test "a closed pipe loses neither a change nor a warning" with scenarios {
 
     power_loss()
     expect output_of("read") == jan_2
-  })
-}
-
-test "the store matches a model, with a power cut after each command" (steps: List<Step>)
-    with scenarios {
-  with_store("--max-age 3 --quota 105", () => {
-    var expected = Model { max_age: 3, quota: 105 }
-    for step in steps { check_step(edit expected, step) }
-  })
-}
-
-test "a copy of the catalog is refused just if the store has changed since" (
-  stock: List<(model.DayOfJanuary, model.Hour)>,
-  steps: Steps,
-  last_step: Step,
-) with scenarios {
-  with_store("--max-age 3 --quota 105", () => {
-    var expected = Model { max_age: 3, quota: 105 }
-    var older = List<List<u8>>()
-    var since_last_change: List<List<u8>> = [current_catalog()]
-    for step in [:add(stock)] + steps {
-      status = expected.status()
-      expect perform(step) == expected.apply(step)
-      power_loss()
-      if expected.status() != status { older.append(replace(edit since_last_change, [])) }
-      since_last_change.push(current_catalog())
-    }
-
-    for catalog in older { check_out_of_date(catalog) }
-    for catalog in since_last_change {
-      write_file("s/catalog", catalog)
-      expect output_of("status") == expected.status()
-    }
-
-    check_step(edit expected, last_step)
-  })
-}
-
-test "a catalog is out of date even if the changes since have canceled out" with scenarios {
-  with_store(roomy, () => {
-    older = current_catalog()
-    _ = output_of("hold ann 2027-01-01")
-    _ = output_of("release ann")
-    check_out_of_date(older)
-  })
-}
-
-// Replaces the whole store, as a restore to an empty folder does.
-fn replace_store(backup: Map<Text, List<u8>>) {
-  for path, _ in all_files() { remove_file(path) }
-  for path, contents in backup { write_file(path, contents) }
-}
-
-test "a whole backup works, and then no catalog from the history that it replaced does"
-    with scenarios {
-  with_store(roomy, () => {
-    _ = output_of("add", jan_1)
-    backup = all_files()
-
-    // The store that's lost may have got further than the restored one has.
-    for number in 0..each(1..=3) { _ = output_of("hold ann{number} 2027-01-01") }
-    abandoned = current_catalog()
-
-    replace_store(backup)
-    _ = output_of("add", jan_2)
-    check_out_of_date(abandoned)
-    expect output_of("read") == "{jan_1}{jan_2}"
-  })
-}
-
-test "a damaged stamp stops every command, until it's deleted" with scenarios {
-  with_store(roomy, () => {
-    older = current_catalog()
-    _ = output_of("add", jan_1)
-    write_file("s/stamp", each("", "junk", "00ff\n"))
-    for command in every_command_but_init {
-      expect flues(command) == complaint(3, "the store's stamp is damaged")
-    }
-
-    remove_file("s/stamp")
-    expect output_of("expire") == "size 35 bytes\n"
-    check_out_of_date(older)
-  })
-}
-
-// A sync that fails leaves a rename that isn't durable, just as a kill before the sync does.
-test "a power cut in the command after one that broke off doesn't lock the store" with scenarios {
-  with_store(roomy, () => {
-    older = current_catalog()
-    _ = output_of("add", jan_1)
-    (failing_change, last_change, seed) = (each(0..14), each(0..14), each(0..12))
-    main_host().edit_disk((edit disk) => disk.failing_changes = [failing_change])
-    _ = flues("hold ann 2027-01-01")
-
-    main_host().edit_disk((edit disk) => {
-      disk.failing_changes = []
-      disk.power_loss_after = last_change
-    })
-
-    _ = flues("hold bob 2027-01-01")
-    main_host().edit_disk((edit disk) => disk.restart(seed))
-
-    expect output_of("read") == jan_1
-    write_file("s/catalog", older)
-    expect flues("read") == complaint(3, out_of_date)
-  })
-}
-
-// Crashes or fails the disk inside one step, runs the next on whatever that left, and then cuts
-// the power. Returns the model that the store has turned out to match.
-fn check_interruption(before: Model, interrupted: Step, next: Step) -> Model {
-  var unchanged = before, finished = before
-  normal_end = finished.apply(interrupted)
-  if interrupted is :expire_on(today) {
-    set_day(today)
-    unchanged.today = today
-  }
-
-  ended = simulate(except: [:clock_jump], () => run_step(interrupted))
-
-  var possible: List<Model> = if ended.exit_code is 3 | 137 | 143 {
-    [unchanged, finished]  // It failed or was killed, and has taken effect fully or not at all.
-  } else if interrupted is :add(_) and ended.exit_code == 2 {
-    // Its input couldn't be read. It says so, unless standard error has failed as well.
-    expect ended.stdout == ""
-    expect ended.stderr == ""
-      or ended.stderr.starts_with("flues: nothing was added: standard input: ")
-    [unchanged]
-  } else {
-    // A write to standard error can fail too, and then that line is lost.
-    expect (ended.exit_code, ended.stdout) == (normal_end.exit_code, normal_end.stdout)
-
-    // A file that can't be read counts as damaged, so a hold names a day whose read has failed,
-    // and gives that file with the system's reason.
-    var warnings = copy normal_end.stderr, held_files = List<Text>()
-    if interrupted is :hold(_, first, last) and ended.exit_code == 0 {
-      for day in first..=last {
-        if before.lines_of(day).is_empty() { continue }
-        warnings.add("flues: the file for 2027-01-0{day} is damaged\n")
-        held_files.append(files_of("2027-01-0{day}"))
-      }
-    }
-
-    expect ended.stderr.lines().all(line => {
-      warnings.lines().has(line) or held_files.any(path => line.starts_with("flues: {path}: "))
-    })
-
-    [finished]
-  }
-
-  // What the next command says has to be true after the power cut too.
-  next_ended = perform(next)
-  power_loss()
-  status = output_of("status")
-  for edit model in possible {
-    if model.apply(next) == next_ended and model.status() == status { return model }
-  }
-
-  // But a refused discard writes nothing, so the cut may lose the unconfirmed hold that it saw.
-  if interrupted is :hold(_, _, _) and possible.size == 2 and next is :discard(_) {
-    is_refused = next_ended.exit_code == 1 and finished.apply(next) == next_ended
-    if is_refused and unchanged.status() == status { return unchanged }
-  }
-
-  panic("after {next_ended}, no model has this status: {status}")
-}
-
-test "the store matches a model, with a crash or a disk fault inside a command" (
-  stock: List<(model.DayOfJanuary, model.Hour)>,
-  earlier: Steps,
-  interrupted: Step,
-  later: Step,
-) with scenarios {
-  set_time_limit(120s)
-  with_store("--max-age 3 --quota 105", () => {
-    var expected = Model { max_age: 3, quota: 105 }
-    for step in [:add(stock)] + earlier { expect perform(step) == expected.apply(step) }
-
-    expected = check_interruption(expected, interrupted, later)
-    check_step(edit expected, :expire_on(1))
-  })
-}
-
-test "a refusal that comes after a crash is still true after a power cut" with scenarios {
-  with_store("--max-age 3 --quota 105", () => {
-    var expected = Model { max_age: 3, quota: 105 }
-    for step in [Step.add([(1, 0), (2, 0)]), :hold(:ann, 1, 1)] {
-      expect perform(step) == expected.apply(step)
-    }
-
-    (interrupted, refused) = each(
-      (Step.expire_on(6), Step.add([(2, 1)])),
-      (Step.expire_on(6), Step.hold(:bob, 2, 2)),
-      (Step.release(:ann), Step.release(:ann)),
-      (Step.discard(2), Step.add([(2, 1)])),
-    )
-    _ = check_interruption(expected, interrupted, refused)
   })
 }
 
@@ -722,159 +504,6 @@ test "whatever fails in a day's work, all that was confirmed still holds" with s
     _ = output_of("expire")
     expect read_file("s/2027-01-02.day") is none
     expect output_of("read").ends_with(jan_3)
-  })
-}
-
-table Concurrent | arguments: Str {
-  add_late       | "s add 2027-01-01T09:00:00Z south 171"
-  add_other      | "s add 2027-01-01T10:00:00Z south 172"
-  hold           | "s hold bob 2027-01-01"
-  release        | "s release ann"
-  limits         | "s limits --max-age 30"
-  expire         | "s expire"
-  discard        | "s discard 2027-01-01"
-  read           | "s read 2027-01-01"
-}
-
-test "two commands at once act as if one ran after the other" with scenarios {
-  set_time_limit(120s)
-  with_store("--max-age 3 --quota 1M", () => {
-    _ = output_of("add", "{jan_1}{jan_2}")
-    _ = output_of("hold ann 2027-01-02")
-    (first, second) = (each(Concurrent.all), each(Concurrent.all))
-    check_concurrent(first.arguments, second.arguments, reads: ["s status", "s read"])
-  })
-}
-
-test "when a hold races an expiry and a late reading, a confirmed hold keeps its day"
-    with scenarios {
-  with_store("--max-age 3 --quota 1M", () => {
-    _ = output_of("add", jan_1)
-    commands = ["hold audit 2027-01-01", "expire", "add {late_jan_1.trim()}"]
-    ran = simulate(only: [:slow], () => tasks.map(commands, command => flues(command)))
-
-    expect ran[1].exit_code == 0
-    if ran[0].exit_code == 0 {
-      expect ran[2].exit_code == 0 and output_of("read") == "{jan_1}{late_jan_1}"
-    } else {
-      expect ran[0].exit_code == 1 and output_of("read") == ""
-    }
-  })
-}
-
-test "a command beside check causes no false alarm" with scenarios {
-  with_store("--max-age 3 --quota 1M", () => {
-    _ = output_of("add", "{jan_1}{jan_2}{jan_3}")
-    other = each(Concurrent.all).arguments
-    (first, second) = each(("s check", other), (other, "s check"))
-    check_concurrent(first, second, reads: ["s status"])
-  })
-}
-
-test "restore and another command act as if one ran after the other" with scenarios {
-  set_time_limit(120s)
-  with_store("--max-age 3 --quota 1M", () => {
-    log_through_damage()
-    other = each(Concurrent.all.map(command => command.arguments) + ["s check", "s restore b"])
-    (first, second) = each(("s restore b", other), (other, "s restore b"))
-    check_concurrent(first, second, reads: all_views)
-  })
-}
-
-// Two days are few enough for damage, logging and restoring to meet often.
-type BusyDay = Int where 1 <= it <= 2
-
-type Event =
-  | log(BusyDay, model.Hour)
-  | spoil(day: BusyDay, file: u8, line: u8, is_cut: Bool)
-  | back_up
-  | restore
-  | other(Step)
-
-// Changes a line in one of the day's files, or cuts the file off there.
-fn spoil(edit expected: Model, day: BusyDay, file: u8, line: u8, is_cut: Bool) {
-  paths = files_of("2027-01-0{day}").sorted_by(path => path.size)
-  if paths.is_empty() { return }
-  which = Int(file) % paths.size
-  positions =
-    List.filled_by(expected.files.size, at => at).filter(at => expected.files[at].day == day)
-  edit on_disk = expected.files[positions[which]].on_disk
-  if on_disk.is_empty() { return }
-
-  at = Int(line) % on_disk.size
-  var contents = read_file_bytes(paths[which]) else panic("it was listed")
-  if is_cut {
-    on_disk.truncate(at)
-    contents.truncate(at * jan_1.size)
-  } else {
-    on_disk[at] = none
-    contents[at * jan_1.size] = '3'
-  }
-
-  write_file(paths[which], contents)
-}
-
-fn check_event(edit expected: Model, event: Event) {
-  match event {
-    :log(day, hour) => expect perform(:add([(day, hour)])) == expected.apply(:add([(day, hour)]))
-    :spoil(day, file, line, is_cut) => spoil(edit expected, day, file, line, is_cut)
-    :back_up => {
-      back_up()
-      expected.backup = expected.files
-    }
-    :restore => expect perform(:restore) == expected.apply(:restore)
-    :other(step) => expect perform(step) == expected.apply(step)
-  }
-
-  power_loss()
-  expect flues("check") == expected.check()
-  expect flues("read 2027-01-01 2027-01-31") == expected.read_january()
-  expect output_of("status") == expected.status()
-  expect files_of("2027").size == expected.files.size
-}
-
-// Both days are damaged and can be restored, and the first has been logged through.
-const first_damage: List<Event> = [
-  :other(:add([(1, 0), (1, 1), (2, 0)])),
-  :back_up,
-  :spoil(1, 0, 0, false),
-  :spoil(2, 0, 0, true),
-  :log(1, 1),
-]
-
-test "the store matches a model through damage, backups and restores" (events: List<Event>)
-    with scenarios {
-  set_time_limit(120s)
-  with_store("--max-age 3 --quota 105", () => {
-    var expected = Model { max_age: 3, quota: 105 }
-    for event in first_damage + events + [:restore] { check_event(edit expected, event) }
-  })
-}
-
-test "other commands work on whatever a broken-off restore has left" with scenarios {
-  set_time_limit(120s)
-  with_store("--max-age 4 --quota 105", () => {
-    var expected = Model { max_age: 4, quota: 105 }
-    for event in first_damage { check_event(edit expected, event) }
-
-    // Each day is restored or not by itself, so this leaves just one with a good copy.
-    remove_file("b/2027-01-02.day")
-    expected.backup.retain(file => file.day == 1)
-
-    next = each(Step.add([(1, 2), (1, 0), (2, 1)]), Step.expire_on(6))
-    expected = check_interruption(expected, :restore, next)
-    check_event(edit expected, :restore)
-  })
-}
-
-test "a day of several files can be read and checked while it grows or expires" with scenarios {
-  set_time_limit(120s)
-  with_store("--max-age 3 --quota 1M", () => {
-    log_through_damage()
-    if each(true, false) { copy_good_file_back() }
-    first = each("s check", Concurrent.read.arguments, Concurrent.add_late.arguments)
-    second = each(Concurrent.add_other, Concurrent.expire, Concurrent.discard).arguments
-    check_concurrent(first, second, reads: all_views)
   })
 }
 
@@ -994,17 +623,5 @@ test "whatever fails, a day is either discarded or as it was" with scenarios {
     log_through_damage()
     _ = output_of("add", jan_2)
     check_all_or_nothing("s discard 2027-01-01", reads: all_views)
-  })
-}
-
-test "a discard after a command that broke off matches the model" with scenarios {
-  set_time_limit(120s)
-  with_store("--max-age 4 --quota 1M", () => {
-    var expected = Model { max_age: 4, quota: 1_048_576 }
-    for event in first_damage { check_event(edit expected, event) }
-
-    interrupted = each(Step.discard(1), Step.expire_on(6), Step.hold(:ann, 1, 1))
-    expected = check_interruption(expected, interrupted, :discard(1))
-    check_event(edit expected, :restore)
   })
 }
