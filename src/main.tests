@@ -93,3 +93,35 @@ test "whatever fails in a day's work, all that was confirmed still holds" with s
     expect output_of("read").ends_with(jan_3)
   })
 }
+
+test "a reading belongs to its UTC day, through a hold, expiry and a read of one flue"
+    with scenarios {
+  scenarios.run(main, autostart: false, () => {
+    expect output_of("init --max-age 30 --quota 1K") == "max age 30 days\nquota 1024 bytes\n"
+    batch = """
+      2020-03-02T00:30:00+01:00 south 171.50
+
+      2020-03-01T08:00:00Z north 182.5
+      2020-03-02T08:00:00Z north 183
+      2020-03-03T08:00:00Z south 170
+
+      """
+    expect output_of("add", batch) == "added 4 readings\n"
+    expect output_of("hold audit-17 2020-03-01") == "held 2020-03-01 for audit-17\n"
+    expect output_of("limits --quota 50") == "max age 30 days\nquota 50 bytes\n"
+    expect flues("expire") == complaint(
+      4,
+      "still over quota by 24 bytes: what's left is held, or from today on",
+      stdout: "expired 2020-03-02\nexpired 2020-03-03\nsize 74 bytes, over quota by 24\n",
+    )
+
+    expect flues("discard 2020-03-01") == complaint(1, "nothing was discarded: 2020-03-01 is held")
+    expect flues("read 2020-03-01 2020-03-03 --flue south") == CommandResult {
+      exit_code: 1,
+      stdout: "2020-03-01T23:30:00.000Z south 171.5\n",
+      stderr: "flues: 2020-03-02 has expired\nflues: 2020-03-03 has expired\n",
+    }
+
+    expect output_of("release audit-17") == "released audit-17\n"
+  })
+}
