@@ -12,6 +12,7 @@ import ./readings { Name, Reading }
 import ./reserve
 import ./rules
 import ./store
+import ./sweeping
 
 // The rules below are about a whole run, so a command that's added later has to keep them too.
 
@@ -25,8 +26,8 @@ claim never uses files except [
   reserve.grow_or_undo,
   day_file.append,
   day_file.open_at,
-  day_file.delete,
-  day_file.move_into_place,
+  sweeping.delete,
+  sweeping.move_into_place,
   io.Appender.sync,
 ]
 
@@ -150,20 +151,20 @@ claim before catalog_file.save(_, now) {
 claim never uses day_file.append except [store.add, store.restore]
 
 // A day's file is deleted only after saving a catalog that confirms none of it.
-claim before day_file.delete(_, file) {
+claim before sweeping.delete(_, file) {
   last catalog_file.save(_, saved) returned _ and rules.confirmed_part(saved, file) is none
 }
 
 // A file takes its day's plain name only once a durable catalog has it as that day's first.
-claim before day_file.move_into_place(_, file, extent) {
+claim before sweeping.move_into_place(_, file, extent) {
   last catalog_file.save(_, saved) returned _
     and saved.kept.get(file.day) is some(kept)
     and file.number == kept.first_number
     and kept.parts.first() == extent
 }
 
-claim never uses day_file.sweep except [store.expire, store.discard, store.restore]
-claim never uses day_file.delete except [day_file.sweep]
+claim never uses sweeping.sweep except [store.expire, store.discard, store.restore]
+claim never uses sweeping.delete except [sweeping.sweep]
 
 spec fn is_asked(command: Command) -> Bool {
   last cli.read<Options> returned options and options.command == command
@@ -466,9 +467,9 @@ fn discard(folder: Path, day: Day) -> Outcome {
   claim if succeeds { (result is :refused) == not is_discardable(day) }
 
   // A refusal changes nothing.
-  claim never uses files except [files.read, locking.lock, catalog_file.save, day_file.sweep]
+  claim never uses files except [files.read, locking.lock, catalog_file.save, sweeping.sweep]
   claim if succeeds and result is :refused {
-    catalog_file.save never called and day_file.sweep never called
+    catalog_file.save never called and sweeping.sweep never called
   }
 
   // No other day loses a reading, from the catalog or from its files.
@@ -476,18 +477,18 @@ fn discard(folder: Path, day: Day) -> Outcome {
     last catalog_file.load(_) returned was and rules.keeps_other_days(was, now, day)
   }
 
-  claim before day_file.delete(_, file) { file.day == day }
-  claim day_file.open_at never called and day_file.move_into_place never called
+  claim before sweeping.delete(_, file) { file.day == day }
+  claim day_file.open_at never called and sweeping.move_into_place never called
 
   // The day's files are swept, even if it had expired before.
   claim catalog_file.save never returned _
-    or (last day_file.sweep(_, swept, scope) returned _
+    or (last sweeping.sweep(_, swept, scope) returned _
       and scope.has(day)
       and not swept.kept.has(day))
 
   // It's done only once the day is gone for good, and no deletion has failed.
   claim if succeeds and result is :done { is_confirmed(:discard(day)) }
-  claim day_file.delete never failed or (succeeds and result is :failed)
+  claim sweeping.delete never failed or (succeeds and result is :failed)
 
   expiry = store.discard(folder, day) catch WhyNotDiscarded(reason) {
     return complain(:refused, "nothing was discarded: {day} {reason.message}")
@@ -622,8 +623,8 @@ fn main() -> u8 {
       and result == if rules.is_over_quota(saved) { 4 } else { 0 })
 
   // A file that couldn't be deleted never passes for one that was.
-  claim result == 3 or day_file.delete never failed
-  claim not is_asked(:expire) or result == 3 or day_file.sweep called
+  claim result == 3 or sweeping.delete never failed
+  claim not is_asked(:expire) or result == 3 or sweeping.sweep called
 
   options = cli.read<Options>("flues") catch e { return cli.report(e) }
   outcome = run(options.store.path(), options.command) catch e {

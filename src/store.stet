@@ -12,6 +12,7 @@ import ./days { Day, Period }
 import ./locking
 import ./readings { Name, Reading }
 import ./rules
+import ./sweeping
 
 pub data FolderNotEmpty {}
 
@@ -293,17 +294,17 @@ pub data Expiry { days: List<Day>, catalog: Catalog, sweep_errors: List<io.Error
 // behind, nothing reads them, and the next expiry deletes them.
 pub fn expire(folder: Path, today: Day) -> Expiry {
   // No file is deleted until the catalog that expires its day is durable.
-  claim before day_file.sweep(_, swept, scope) {
+  claim before sweeping.sweep(_, swept, scope) {
     last catalog_file.save(_, saved) returned _ and identical(saved, swept) and scope is :all_days
   }
 
-  claim after catalog_file.save(_, _) returned _ { day_file.sweep called }
+  claim after catalog_file.save(_, _) returned _ { sweeping.sweep called }
 
   locked = locking.lock(folder)
   var catalog = catalog_file.load(folder)
   days = catalog.expire(today)
   catalog_file.save(locked, catalog)
-  sweep_errors = day_file.sweep(locked, catalog, :all_days)
+  sweep_errors = sweeping.sweep(locked, catalog, :all_days)
   Expiry { days, catalog, sweep_errors }
 }
 
@@ -313,7 +314,7 @@ pub fn discard(folder: Path, day: Day) -> Expiry {
   var catalog = catalog_file.load(folder)
   catalog.discard(day, Day.containing(Clock.now()))
   catalog_file.save(locked, catalog)
-  sweep_errors = day_file.sweep(locked, catalog, :just(Set.of([day])))
+  sweep_errors = sweeping.sweep(locked, catalog, :just(Set.of([day])))
   Expiry { days: [day], catalog, sweep_errors }
 }
 
@@ -381,7 +382,7 @@ pub fn restore(folder: Path, backup_folder: Path) -> Restoration {
     catalog.kept[day].first_number > 0 or repairs.get(day) is some(:write_failed(_))
   })
 
-  Restoration { repairs, sweep_errors: day_file.sweep(locked, catalog, :just(Set.of(touched))) }
+  Restoration { repairs, sweep_errors: sweeping.sweep(locked, catalog, :just(Set.of(touched))) }
 }
 
 fn change_catalog<E>(folder: Path, change: fn(edit Catalog) fails E) -> Catalog {
