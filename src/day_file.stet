@@ -1,12 +1,13 @@
-// A day's file has a line for each reading, in the order in which they arrived. It only ever grows
-// at its end. The catalog says how much of it is confirmed, so whatever a crash has left after
-// that is ignored, and needs no parsing.
+// A day's file has a line for each reading. It only ever grows at its end, a batch at a time, but a
+// batch's lines may not be in the order in which they arrived. The catalog says how much of the
+// file is confirmed, so whatever a crash has left after that is ignored, and needs no parsing.
 //
 // A damaged file is never written to. The day's later readings go to a file with the next number.
 import crc
 import io
 import ./catalog { DayFile, Extent, KeptDay }
 import ./days { Day }
+import ./line_sets { distinct_lines, has_line, put_lines, remove_lines }
 import ./locking { LockedFolder }
 import ./readings { Reading }
 
@@ -125,7 +126,7 @@ pub data Contents {
 
 pub fn Contents.is_damaged(self) -> Bool { not @problems.is_empty() }
 
-// The readings are in the order in which they arrived. One may be in several files.
+// The readings are in the order of the files' lines, and one may be in several files.
 pub fn load(folder: Path, day: Day, kept: KeptDay) -> Contents {
   // Only confirmed lines become readings, and the day is damaged unless all of its parts did.
   claim before parse(_, lines) { last read_part returned sound and lines == sound.lines }
@@ -188,18 +189,6 @@ fn readable_lines(folder: Path, day: Day, kept: KeptDay) -> Readable {
   Readable { parts, next_file, is_damaged }
 }
 
-spec fn has_line(parts: [List<u8>], line: [u8]) -> Bool {
-  any confirmed in parts { confirmed.split('\n').remaining().has(line) }
-}
-
-fn remove_lines(edit lines: Set<List<u8>>, confirmed: [u8]) {
-  claim every line: List<u8> {
-    lines.has(line) == ((old lines).has(line) and not confirmed.split('\n').remaining().has(line))
-  }
-
-  for line in confirmed.split('\n') { lines.swap_remove(line) }
-}
-
 // Leaves out the readings that the day already has, so that a logger can safely send again
 // whatever it has no confirmation for.
 fn new_lines(parts: [List<u8>], arrivals: [Reading]) -> Set<List<u8>> {
@@ -250,12 +239,7 @@ pub fn plan_addition(folder: Path, day: Day, kept: KeptDay, arrivals: [Reading])
 }
 
 fn addition_to(file: DayFile, extent: Extent, fresh: Set<List<u8>>) -> Addition {
-  var lines = List<u8>()
-  for line in fresh {
-    lines.extend(line)
-    lines.push('\n')
-  }
-
+  lines = line_sets.to_bytes(fresh)
   grown = Extent {
     readings: extent.readings + fresh.size,
     bytes: extent.bytes + lines.size,
@@ -320,7 +304,7 @@ fn copy_start(backup: Path, source: Source, max_bytes: Size) -> List<u8>? {
         if contents.find_last('\n') is some(end) { put_lines(edit lines, contents[..end]) }
       }
 
-      var joined = lines.keys().flat_map(line => line + ['\n'])
+      var joined = line_sets.to_bytes(lines)
       joined.truncate(max_bytes)
       joined
     }
@@ -368,28 +352,6 @@ fn part_from_store(folder: Path, day: Day, kept: KeptDay, at: Size) -> List<u8>?
   sound = read_part(folder, day, kept, at) catch _ { return none }
   _ = parse(day, sound.lines) catch _ { return none }
   sound.lines
-}
-
-fn put_lines(edit lines: Set<List<u8>>, confirmed: [u8]) {
-  claim every line: List<u8> {
-    lines.has(line)
-      == ((old lines).has(line)
-        or (not line.is_empty() and confirmed.split('\n').remaining().has(line)))
-  }
-
-  for line in confirmed.split('\n') {
-    if not line.is_empty() { lines.put(line) }
-  }
-}
-
-fn distinct_lines(parts: [List<u8>]) -> Set<List<u8>> {
-  claim every line: List<u8> {
-    result.has(line) == (not line.is_empty() and has_line(parts, line))
-  }
-
-  var lines = Set<List<u8>>()
-  for confirmed in parts { put_lines(edit lines, confirmed) }
-  lines
 }
 
 // All of the day's files can be read after all.
