@@ -7,7 +7,7 @@ import crc
 import io
 import ./catalog { DayFile, Extent, KeptDay }
 import ./days { Day }
-import ./line_sets { distinct_lines, has_line, put_lines, remove_lines }
+import ./line_sets { has_line, remove_lines }
 import ./locking { LockedFolder }
 import ./readings { Reading }
 
@@ -57,7 +57,7 @@ test "a file is known by its name" (file: DayFile) { expect file_named(name_of(f
 
 expect file_named("2027-01-01.part{each("", "0", "01", "x")}.day") is none
 
-spec fn is_confirmed_by(lines: [u8], extent: Extent) -> Bool {
+pub spec fn is_confirmed_by(lines: [u8], extent: Extent) -> Bool {
   lines.size == extent.bytes and crc.crc32(0, lines) == extent.checksum
 }
 
@@ -72,16 +72,16 @@ pub fn confirmed_bytes(folder: Path, file: DayFile, extent: Extent) -> List<u8> 
 }
 
 // The confirmed lines of one of a day's parts, and the file that has them.
-data SoundPart { file: DayFile, lines: List<u8> }
+pub data SoundPart { file: DayFile, lines: List<u8> }
 
 // Returns the files that a part may be in. A reader that tries them in this order can't miss a
 // restored file as it's renamed.
-fn places_of(day: Day, kept: KeptDay, at: Size) -> List<DayFile> {
+pub fn places_of(day: Day, kept: KeptDay, at: Size) -> List<DayFile> {
   file = DayFile { day, number: kept.first_number + at }
   if at == 0 and file.number > 0 { [file, DayFile { day, number: 0 }] } else { [file] }
 }
 
-fn read_part(folder: Path, day: Day, kept: KeptDay, at: Size) -> SoundPart {
+pub fn read_part(folder: Path, day: Day, kept: KeptDay, at: Size) -> SoundPart {
   claim if succeeds { is_confirmed_by(result.lines, kept.parts[at]) }
   claim if succeeds {
     result.file.day == day and kept.part_in(result.file.number) == at
@@ -95,7 +95,7 @@ fn read_part(folder: Path, day: Day, kept: KeptDay, at: Size) -> SoundPart {
   fail DamagedDay { day }
 }
 
-fn parse(day: Day, lines: [u8]) -> List<Reading> {
+pub fn parse(day: Day, lines: [u8]) -> List<Reading> {
   var parsed = List<Reading>()
   for line in lines.split('\n') {
     if line.is_empty() { continue }
@@ -238,7 +238,7 @@ pub fn plan_addition(folder: Path, day: Day, kept: KeptDay, arrivals: [Reading])
   DayPlan { addition, added: fresh.size, is_damaged: readable.is_damaged }
 }
 
-fn addition_to(file: DayFile, extent: Extent, fresh: Set<List<u8>>) -> Addition {
+pub fn addition_to(file: DayFile, extent: Extent, fresh: Set<List<u8>>) -> Addition {
   lines = line_sets.to_bytes(fresh)
   grown = Extent {
     readings: extent.readings + fresh.size,
@@ -249,151 +249,8 @@ fn addition_to(file: DayFile, extent: Extent, fresh: Set<List<u8>>) -> Addition 
   Addition { file, start: extent.bytes, lines, extent: grown }
 }
 
-fn open_if_present(folder: Path, file: DayFile) -> io.File? {
+pub fn open_if_present(folder: Path, file: DayFile) -> io.File? {
   io.open(path(folder, file)) catch io.Error { reason: :missing, .. } { return none }
-}
-
-// Returns `start` and what comes after it in the store's file, if that's just what was confirmed.
-fn completed(start: [u8], folder: Path, file: DayFile, extent: Extent) -> List<u8>? {
-  var lines = copy start
-  if start.size < extent.bytes {
-    remains = try open_if_present(folder, file)
-    lines.append(try remains.read_exact(start.size, extent.bytes - start.size))
-  }
-
-  if crc.crc32(0, lines) != extent.checksum { return none }
-  _ = parse(file.day, lines) catch _ { return none }
-  lines
-}
-
-// A backup's folder, and each day's files in it, oldest first. If it can't be listed, a file can
-// still be found by its name.
-pub type Backup { folder: Path, files: Map<Day, List<DayFile>>, listing_error: io.Error? = none }
-
-pub fn Backup.open(folder: Path) -> Backup {
-  names = io.list_names(folder) catch error {
-    return Backup { folder, files: Map(), listing_error: error }
-  }
-
-  files = names.filter_map(name => file_named(name)).sorted_by(file => file.number)
-  Backup { folder, files: files.group_by(file => file.day) }
-}
-
-// A way to read a backup as a copy of one part. A file may end in a torn line, which a crash left
-// and the store has since written over. Joining files leaves those out, and takes each line once.
-type Source = as_it_is(DayFile) | joined(List<DayFile>)
-
-// The part's own file comes first. But a restore since the backup may have joined the day's files.
-fn Backup.sources(self, day: Day, places: [DayFile]) -> List<Source> {
-  var sources = places.flat_map(file => [Source.as_it_is(file), :joined([file])])
-  if @files.get(day) is some(files) { sources.push_unique(:joined(files)) }
-  sources
-}
-
-// Returns at most this many bytes of the copy, or none if the backup has no such copy.
-fn copy_start(backup: Path, source: Source, max_bytes: Size) -> List<u8>? {
-  match source {
-    :as_it_is(file) => {
-      opened = try open_if_present(backup, file)
-      opened.read_exact(0, min(opened.size(), max_bytes))
-    }
-    :joined(files) => {
-      var lines = Set<List<u8>>()
-      for file in files {
-        contents = (try open_if_present(backup, file)).read_all()
-        if contents.find_last('\n') is some(end) { put_lines(edit lines, contents[..end]) }
-      }
-
-      var joined = line_sets.to_bytes(lines)
-      joined.truncate(max_bytes)
-      joined
-    }
-  }
-}
-
-fn part_from_copy(
-  folder: Path,
-  backup: Path,
-  source: Source,
-  places: [DayFile],
-  extent: Extent,
-) -> List<u8>? {
-  start = try copy_start(backup, source, extent.bytes)
-  for file in places {
-    if completed(start, folder, file, extent) is some(lines) { return lines }
-  }
-
-  none
-}
-
-// A copy that can't be read or completed doesn't stop another from serving. If none serves, this
-// fails with the first such error.
-fn part_from_backup(folder: Path, backup: Backup, day: Day, kept: KeptDay, at: Size) -> List<u8>? {
-  claim if succeeds and result is some(lines) { is_confirmed_by(lines, kept.parts[at]) }
-
-  places = places_of(day, kept, at)
-  var errors = List<io.Error>()
-  for source in backup.sources(day, places) {
-    found = part_from_copy(folder, backup.folder, source, places, kept.parts[at]) catch error {
-      errors.push(error)
-      continue
-    }
-
-    if found is some(lines) { return lines }
-  }
-
-  if errors.first() is some(error) { fail error }
-  if backup.listing_error is some(error) { fail error }
-  none
-}
-
-// Returns none if `load` would find the part damaged.
-fn part_from_store(folder: Path, day: Day, kept: KeptDay, at: Size) -> List<u8>? {
-  sound = read_part(folder, day, kept, at) catch _ { return none }
-  _ = parse(day, sound.lines) catch _ { return none }
-  sound.lines
-}
-
-// All of the day's files can be read after all.
-pub data NotDamaged {}
-
-// Plans a new file that has each of the day's confirmed lines once. Returns none if one of its
-// parts is damaged and has no good copy.
-pub fn plan_restoration(folder: Path, backup: Backup, day: Day, kept: KeptDay) -> Addition? {
-  claim if succeeds and result is some(addition) {
-    addition.file.day == day
-      and addition.file.number == kept.first_number + kept.parts.size
-      and addition.start == 0
-      and is_confirmed_by(addition.lines, addition.extent)
-      and addition.extent.readings > 0
-  }
-
-  // Wherever each part came from, it's just what the store confirmed.
-  claim before distinct_lines(found) {
-    found.size == kept.parts.size
-      and every at, extent in kept.parts { is_confirmed_by(found[at], extent) }
-  }
-
-  claim if succeeds and result is some(addition) {
-    last distinct_lines returned joined
-      and addition.lines == joined.keys().flat_map(line => line + ['\n'])
-      and addition.extent.readings == joined.size
-  }
-
-  var parts = List<List<u8>>(), is_damaged = false
-  for at in 0..kept.parts.size {
-    if part_from_store(folder, day, kept, at) is some(sound) {
-      parts.push(sound)
-    } else {
-      is_damaged = true
-      parts.push(try part_from_backup(folder, backup, day, kept, at))
-    }
-  }
-
-  if not is_damaged { fail NotDamaged {} }
-  lines = distinct_lines(parts)
-  if lines.is_empty() { return none }
-  addition_to(DayFile { day, number: kept.next_number() }, Extent {}, lines)
 }
 
 // Opens a day's file to add to it, and cuts off whatever comes after this many bytes.

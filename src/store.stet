@@ -5,12 +5,14 @@
 // about to confirm what that one did.
 import file_trees
 import io
+import ./backups { Backup }
 import ./catalog { Catalog, Hold, KeptDay, Limits, WhyClosed }
 import ./catalog_file
-import ./day_file { Addition, Backup, Contents }
+import ./day_file { Addition, Contents }
 import ./days { Day, Period }
 import ./locking
 import ./readings { Name, Reading }
+import ./restoring
 import ./rules
 import ./sweeping
 
@@ -323,7 +325,7 @@ pub type Repair = restored | no_good_copy | read_failed(io.Error) | write_failed
 
 // Whether the day now has just the file that was planned from all of its parts, and written.
 pub spec fn has_restored(was: Catalog, day: Day, now: KeptDay) -> Bool {
-  any day_file.plan_restoration(_, _, planned, kept) returned some(addition) {
+  any restoring.plan_restoration(_, _, planned, kept) returned some(addition) {
     planned == day
       and was.kept.get(day) == kept
       and day_file.append(_, addition) returned _
@@ -339,9 +341,9 @@ fn repair_day(
   edit catalog: Catalog,
   day: Day,
 ) -> Repair? {
-  planned = day_file.plan_restoration(folder.path, backup, day, catalog.kept[day]) catch e {
+  planned = restoring.plan_restoration(folder.path, backup, day, catalog.kept[day]) catch e {
     match e {
-      day_file.NotDamaged(_) => return none
+      restoring.NotDamaged(_) => return none
       io.Error(error) => return :read_failed(error)
     }
   }
