@@ -3,7 +3,8 @@
 import crc
 import io
 import ./catalog { DayFile, Extent, KeptDay }
-import ./day_file { file_named, is_confirmed_by, open_if_present, parse, places_of }
+import ./day_file { file_named, is_confirmed_by, open_if_present }
+import ./day_parts { parse, places_of }
 import ./days { Day }
 import ./line_sets { put_lines }
 

@@ -1,7 +1,8 @@
 // Plans the one file that takes the place of a damaged day's files.
 import ./backups { Backup, part_from_backup }
 import ./catalog { DayFile, Extent, KeptDay }
-import ./day_file { Addition, addition_to, is_confirmed_by, parse, read_part }
+import ./day_file { Addition, addition_to, is_confirmed_by }
+import ./day_parts { parse, read_part }
 import ./days { Day }
 import ./line_sets { distinct_lines }
 

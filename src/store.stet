@@ -5,10 +5,12 @@
 // about to confirm what that one did.
 import file_trees
 import io
+import ./additions { DayPlan, plan_addition }
 import ./backups { Backup }
 import ./catalog { Catalog, Hold, KeptDay, Limits, WhyClosed }
 import ./catalog_file
-import ./day_file { Addition, Contents }
+import ./day_file { Addition }
+import ./day_parts { Contents }
 import ./days { Day, Period }
 import ./locking
 import ./readings { Name, Reading }
@@ -40,7 +42,7 @@ pub fn set_limits(folder: Path, max_age_days: Size?, quota_bytes: Size?) -> Limi
 }
 
 // How many of a day's readings can't be read, and why.
-pub data Damage { unreadable: Int, problems: List<day_file.Problem> }
+pub data Damage { unreadable: Int, problems: List<day_parts.Problem> }
 
 // Returns the damage in the hold's period.
 pub fn place_hold(folder: Path, hold: Hold) -> Map<Day, Damage> {
@@ -102,13 +104,13 @@ spec fn differs_by(was: Catalog, now: Catalog, additions: Map<Day, Addition>) ->
 }
 
 spec fn is_planned(day: Day, plan: Plan) -> Bool {
-  plan.receipt.refused.has(day) or any day_file.plan_addition(_, planned, _, _) returned made {
+  plan.receipt.refused.has(day) or any plan_addition(_, planned, _, _) returned made {
     planned == day and (made.addition.lines.is_empty() or plan.additions.get(day) == made.addition)
   }
 }
 
 spec fn was_planned(addition: Addition) -> Bool {
-  any day_file.plan_addition returned made { made.addition == addition }
+  any plan_addition returned made { made.addition == addition }
 }
 
 // Works out what to write for each day, and records that in the catalog. It changes no file.
@@ -123,7 +125,7 @@ fn plan_batch(folder: Path, edit catalog: Catalog, batch: [Reading], today: Day)
   }
 
   // Each day that isn't refused is planned with just its own readings, and no plan is dropped.
-  claim before day_file.plan_addition(_, day, _, arrivals) {
+  claim before plan_addition(_, day, _, arrivals) {
     identical(arrivals, batch.filter(reading => reading.day() == day))
   }
 
@@ -148,8 +150,7 @@ fn plan_batch(folder: Path, edit catalog: Catalog, batch: [Reading], today: Day)
     }
 
     kept = catalog.kept.get(day) else KeptDay {}
-    day_file.DayPlan { addition, added, is_damaged } =
-      take day_file.plan_addition(folder, day, kept, arrivals)
+    DayPlan { addition, added, is_damaged } = take plan_addition(folder, day, kept, arrivals)
     if is_damaged { plan.receipt.damaged.push(day) }
     plan.receipt.added += added
     plan.receipt.repeated += arrivals.size - added
@@ -218,7 +219,7 @@ pub fn add(folder: Path, batch: [Reading]) -> Receipt {
 // there once, in order of time and then of flue.
 pub fn read_day(folder: Path, catalog: Catalog, day: Day) -> Contents? {
   kept = try catalog.kept.get(day)
-  var contents = day_file.load(folder, day, kept)
+  var contents = day_parts.load(folder, day, kept)
 
   // Readers take no lock, so a file may be missing because a writer has just done away with it.
   if contents.is_damaged() {
@@ -236,7 +237,7 @@ pub fn read_day(folder: Path, catalog: Catalog, day: Day) -> Contents? {
 }
 
 spec fn has_loaded_in_full(day: Day, kept: KeptDay?) -> Bool {
-  any day_file.load(_, loaded_day, loaded) returned contents {
+  any day_parts.load(_, loaded_day, loaded) returned contents {
     loaded_day == day and kept == loaded and not contents.is_damaged()
   }
 }
@@ -257,7 +258,7 @@ fn find_damage(folder: Path, catalog: Catalog, days: [Day]) -> Map<Day, Damage> 
 
   var damaged = Map<Day, Damage>()
   for day in days {
-    contents = day_file.load(folder, day, catalog.kept[day])
+    contents = day_parts.load(folder, day, catalog.kept[day])
     if contents.is_damaged() {
       damaged[day] = Damage { unreadable: contents.unreadable, problems: contents.problems }
     }

@@ -1,0 +1,124 @@
+// Reads a day's parts, and judges each one sound or damaged.
+import io
+import ./catalog { DayFile, KeptDay }
+import ./day_file { DamagedDay, confirmed_bytes, is_confirmed_by }
+import ./days { Day }
+import ./readings { Reading }
+
+// The confirmed lines of one of a day's parts, and the file that has them.
+pub data SoundPart { file: DayFile, lines: List<u8> }
+
+// Returns the files that a part may be in. A reader that tries them in this order can't miss a
+// restored file as it's renamed.
+pub fn places_of(day: Day, kept: KeptDay, at: Size) -> List<DayFile> {
+  file = DayFile { day, number: kept.first_number + at }
+  if at == 0 and file.number > 0 { [file, DayFile { day, number: 0 }] } else { [file] }
+}
+
+pub fn read_part(folder: Path, day: Day, kept: KeptDay, at: Size) -> SoundPart {
+  claim if succeeds { is_confirmed_by(result.lines, kept.parts[at]) }
+  claim if succeeds {
+    result.file.day == day and kept.part_in(result.file.number) == at
+  }
+
+  for file in places_of(day, kept, at) {
+    lines = confirmed_bytes(folder, file, kept.parts[at]) catch DamagedDay(_) { continue }
+    return SoundPart { file, lines }
+  }
+
+  fail DamagedDay { day }
+}
+
+pub fn parse(day: Day, lines: [u8]) -> List<Reading> {
+  var parsed = List<Reading>()
+  for line in lines.split('\n') {
+    if line.is_empty() { continue }
+    parsed.push(Reading.parse(line) catch _ { fail DamagedDay { day } })
+  }
+
+  parsed
+}
+
+// Why a file gave no readings. One that the system won't let us open or read may still be sound.
+pub type Problem = wrong(DamagedDay) | read_failed(io.Error)
+
+pub Problem is Shown {
+  fn text(self) -> Text {
+    match self {
+      :wrong(damage) => "{damage}"
+      :read_failed(error) => error.unquoted()
+    }
+  }
+}
+
+// The readings of a day's sound files, how many the others have, and what's wrong with those.
+pub data Contents {
+  readings: List<Reading> = [],
+  unreadable: Int = 0,
+  problems: List<Problem> = [],
+}
+
+pub fn Contents.is_damaged(self) -> Bool { not @problems.is_empty() }
+
+// The readings are in the order of the files' lines, and one may be in several files.
+pub fn load(folder: Path, day: Day, kept: KeptDay) -> Contents {
+  // Only confirmed lines become readings, and the day is damaged unless all of its parts did.
+  claim before parse(_, lines) { last read_part returned sound and lines == sound.lines }
+  claim every at in 0..kept.parts.size { read_part(folder, day, kept, at) called }
+  claim result.is_damaged() == (read_part failed or parse failed)
+
+  var contents = Contents {}
+  for at, extent in kept.parts {
+    parsed = parse(day, read_part(folder, day, kept, at).lines) catch e {
+      contents.unreadable += extent.readings
+      contents.problems.push_unique(match e {
+        DamagedDay(damage) => :wrong(damage)
+        io.Error(error) => :read_failed(error)
+      })
+
+      continue
+    }
+
+    contents.readings.append(parsed)
+  }
+
+  contents
+}
+
+// The lines of a day's sound files, and the file that takes its next ones.
+pub data Readable { parts: List<List<u8>>, next_file: DayFile, is_damaged: Bool }
+
+// It fails on an error that's the disk's or the system's, and not one file's.
+pub fn readable_lines(folder: Path, day: Day, kept: KeptDay) -> Readable {
+  claim if succeeds {
+    result.next_file.day == day and kept.may_grow_in(result.next_file.number)
+  }
+
+  claim if succeeds {
+    every at in 0..kept.parts.size { read_part(folder, day, kept, at) called }
+  }
+
+  claim if succeeds {
+    every lines: List<u8> {
+      result.parts.has(lines) == any read_part returned sound { sound.lines == lines }
+    }
+  }
+
+  var parts = List<List<u8>>(), is_damaged = false
+  var next_file = DayFile { day, number: kept.next_number() }
+  for at in 0..kept.parts.size {
+    sound = read_part(folder, day, kept, at) catch e {
+      if e is io.Error(error) and error.reason is not :denied | :is_folder | :not_file | :invalid {
+        fail error
+      }
+
+      is_damaged = true
+      continue
+    }
+
+    if at == kept.parts.size - 1 { next_file = sound.file }
+    parts.push(take sound.lines)
+  }
+
+  Readable { parts, next_file, is_damaged }
+}
