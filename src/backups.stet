@@ -1,25 +1,11 @@
 // Finds a good copy of a day's part in a backup. Nothing in a backup is trusted, and not even its
 // catalog is read. The store's own checksum decides.
-import crc
 import io
 import ./catalog { DayFile, Extent, KeptDay }
 import ./day_file { file_named, is_confirmed_by, open_if_present }
-import ./day_parts { parse, places_of }
+import ./day_parts { places_of }
 import ./days { Day }
 import ./line_sets { put_lines }
-
-// Returns `start` and what comes after it in the store's file, if that's just what was confirmed.
-fn completed(start: [u8], folder: Path, file: DayFile, extent: Extent) -> List<u8>? {
-  var lines = copy start
-  if start.size < extent.bytes {
-    remains = try open_if_present(folder, file)
-    lines.append(try remains.read_exact(start.size, extent.bytes - start.size))
-  }
-
-  if crc.crc32(0, lines) != extent.checksum { return none }
-  _ = parse(file.day, lines) catch _ { return none }
-  lines
-}
 
 // A backup's folder, and each day's files in it, oldest first. If it can't be listed, a file can
 // still be found by its name.
@@ -34,68 +20,79 @@ pub fn Backup.open(folder: Path) -> Backup {
   Backup { folder, files: files.group_by(file => file.day) }
 }
 
-// A way to read a backup as a copy of one part. A file may end in a torn line, which a crash left
-// and the store has since written over. Joining files leaves those out, and takes each line once.
-type Source = as_it_is(DayFile) | joined(List<DayFile>)
+// A way to read a backup as a copy of one part. A file may end in a piece of a line, and only the
+// checksum can tell whether that's the start of a confirmed line, or a torn one that a crash left.
+type Source =
+  | every_byte_of(DayFile)
+  | whole_lines_of(List<DayFile>)  // each line once, and no file's torn last line
 
 // The part's own file comes first. But a restore since the backup may have joined the day's files.
 fn Backup.sources(self, day: Day, places: [DayFile]) -> List<Source> {
-  var sources = places.flat_map(file => [Source.as_it_is(file), :joined([file])])
-  if @files.get(day) is some(files) { sources.push_unique(:joined(files)) }
+  var sources = places.flat_map(file => [Source.every_byte_of(file), :whole_lines_of([file])])
+  if @files.get(day) is some(files) { sources.push_unique(:whole_lines_of(files)) }
   sources
 }
 
-// Returns at most this many bytes of the copy, or none if the backup has no such copy.
-fn copy_start(backup: Path, source: Source, max_bytes: Size) -> List<u8>? {
+// Returns at most this many bytes of the copy, unchecked, or none if one of its files is missing.
+fn Backup.read_copy(self, source: Source, max_bytes: Size) -> List<u8>? {
   match source {
-    :as_it_is(file) => {
-      opened = try open_if_present(backup, file)
+    :every_byte_of(file) => {
+      opened = try open_if_present(@folder, file)
       opened.read_exact(0, min(opened.size(), max_bytes))
     }
-    :joined(files) => {
+    :whole_lines_of(files) => {
       var lines = Set<List<u8>>()
       for file in files {
-        contents = (try open_if_present(backup, file)).read_all()
+        contents = (try open_if_present(@folder, file)).read_all()
         if contents.find_last('\n') is some(end) { put_lines(edit lines, contents[..end]) }
       }
 
-      var joined = line_sets.to_bytes(lines)
-      joined.truncate(max_bytes)
-      joined
+      var copied = line_sets.to_bytes(lines)
+      copied.truncate(max_bytes)
+      copied
     }
   }
 }
 
-fn part_from_copy(
-  folder: Path,
-  backup: Path,
+// A copy lacks the readings that came after the backup, which the store's damaged file may still
+// have. Returns the copy, brought up to this size from there, or none if that file is too short.
+fn with_rest_from_store(copied: [u8], folder: Path, file: DayFile, size: Size) -> List<u8>? {
+  var lines = copy copied
+  if copied.size < size {
+    damaged = try open_if_present(folder, file)
+    lines.append(try damaged.read_exact(copied.size, size - copied.size))
+  }
+
+  lines
+}
+
+// Returns the part's confirmed lines, or none if this isn't a good copy of them.
+fn Backup.try_copy(
+  self,
   source: Source,
+  folder: Path,
   places: [DayFile],
   extent: Extent,
 ) -> List<u8>? {
-  start = try copy_start(backup, source, extent.bytes)
+  copied = try @read_copy(source, extent.bytes)
   for file in places {
-    if completed(start, folder, file, extent) is some(lines) { return lines }
+    lines = with_rest_from_store(copied, folder, file, extent.bytes) else continue
+    if day_parts.is_sound(file.day, lines, extent) { return lines }
   }
 
   none
 }
 
-// A copy that can't be read or completed doesn't stop another from serving. If none serves, this
-// fails with the first such error.
-pub fn part_from_backup(
-  folder: Path,
-  backup: Backup,
-  day: Day,
-  kept: KeptDay,
-  at: Size,
-) -> List<u8>? {
+// Returns the confirmed lines of a part of the store in this folder, from the first good copy. One
+// that can't be read doesn't stop another from serving. If none serves, this fails with the first
+// such error, or else returns none.
+pub fn Backup.find_part(self, folder: Path, day: Day, kept: KeptDay, at: Size) -> List<u8>? {
   claim if succeeds and result is some(lines) { is_confirmed_by(lines, kept.parts[at]) }
 
   places = places_of(day, kept, at)
   var errors = List<io.Error>()
-  for source in backup.sources(day, places) {
-    found = part_from_copy(folder, backup.folder, source, places, kept.parts[at]) catch error {
+  for source in @sources(day, places) {
+    found = @try_copy(source, folder, places, kept.parts[at]) catch error {
       errors.push(error)
       continue
     }
@@ -104,6 +101,6 @@ pub fn part_from_backup(
   }
 
   if errors.first() is some(error) { fail error }
-  if backup.listing_error is some(error) { fail error }
+  if @listing_error is some(error) { fail error }
   none
 }

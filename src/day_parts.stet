@@ -1,6 +1,7 @@
 // Reads a day's parts, and judges each one sound or damaged.
+import crc
 import io
-import ./catalog { DayFile, KeptDay }
+import ./catalog { DayFile, Extent, KeptDay }
 import ./day_file { DamagedDay, confirmed_bytes, is_confirmed_by }
 import ./days { Day }
 import ./readings { Reading }
@@ -37,6 +38,13 @@ pub fn parse(day: Day, lines: [u8]) -> List<Reading> {
   }
 
   parsed
+}
+
+// Whether these lines, from anywhere, would load as the part that has this extent.
+pub fn is_sound(day: Day, lines: [u8], extent: Extent) -> Bool {
+  if lines.size != extent.bytes or crc.crc32(0, lines) != extent.checksum { return false }
+  _ = parse(day, lines) catch _ { return false }
+  true
 }
 
 // Why a file gave no readings. One that the system won't let us open or read may still be sound.

@@ -1,5 +1,5 @@
 // Plans the one file that takes the place of a damaged day's files.
-import ./backups { Backup, part_from_backup }
+import ./backups { Backup }
 import ./catalog { DayFile, Extent, KeptDay }
 import ./day_file { Addition, addition_to, is_confirmed_by }
 import ./day_parts { parse, read_part }
@@ -45,7 +45,7 @@ pub fn plan_restoration(folder: Path, backup: Backup, day: Day, kept: KeptDay) -
       parts.push(sound)
     } else {
       is_damaged = true
-      parts.push(try part_from_backup(folder, backup, day, kept, at))
+      parts.push(try backup.find_part(folder, day, kept, at))
     }
   }
 
