@@ -6,6 +6,7 @@ import settings
 import ./catalog { AlreadyExpired, Catalog, Hold, KeptDay, Limits, NoSuchHold, WhyNotDiscarded }
 import ./catalog_file { CatalogProblem }
 import ./day_file { DamagedDay }
+import ./day_parts { Damage }
 import ./days { Day, Period }
 import ./locking
 import ./readings { Name, Reading }
@@ -372,8 +373,11 @@ fn print_readings(folder: Path, period: Period?, filter: ReadFilter) -> Outcome 
       continue
     }
 
-    if contents.is_damaged() { has_damage = true }
-    for problem in contents.problems { warn("{problem}") }
+    if contents.damage is some(damage) {
+      has_damage = true
+      for problem in damage.problems { warn("{problem}") }
+    }
+
     for reading in contents.readings {
       if filter.flue is none or filter.flue == reading.flue { Console.print(reading.line()) }
     }
@@ -382,7 +386,7 @@ fn print_readings(folder: Path, period: Period?, filter: ReadFilter) -> Outcome 
   if has_damage { :failed } else if has_expired { :refused } else { :done }
 }
 
-fn warn_of_failed_reads(damage: store.Damage) {
+fn warn_of_failed_reads(damage: Damage) {
   for problem in damage.problems {
     if problem is :read_failed(_) { warn("{problem}") }
   }

@@ -2,16 +2,9 @@
 import ./backups { Backup }
 import ./catalog { DayFile, Extent, KeptDay }
 import ./day_file { Addition, addition_to, is_confirmed_by }
-import ./day_parts { parse, read_part }
+import ./day_parts { load_part }
 import ./days { Day }
 import ./line_sets { distinct_lines }
-
-// Returns none if `load` would find the part damaged.
-fn part_from_store(folder: Path, day: Day, kept: KeptDay, at: Size) -> List<u8>? {
-  sound = read_part(folder, day, kept, at) catch _ { return none }
-  _ = parse(day, sound.lines) catch _ { return none }
-  sound.lines
-}
 
 // All of the day's files can be read after all.
 pub data NotDamaged {}
@@ -41,12 +34,12 @@ pub fn plan_restoration(folder: Path, backup: Backup, day: Day, kept: KeptDay) -
 
   var parts = List<List<u8>>(), is_damaged = false
   for at in 0..kept.parts.size {
-    if part_from_store(folder, day, kept, at) is some(sound) {
-      parts.push(sound)
-    } else {
+    lines = load_part(folder, day, kept, at).lines catch _ {
       is_damaged = true
-      parts.push(try backup.find_part(folder, day, kept, at))
+      try backup.find_part(folder, day, kept, at)
     }
+
+    parts.push(lines)
   }
 
   if not is_damaged { fail NotDamaged {} }

@@ -10,7 +10,7 @@ import ./backups { Backup }
 import ./catalog { Catalog, Hold, KeptDay, Limits, WhyClosed }
 import ./catalog_file
 import ./day_file { Addition }
-import ./day_parts { Contents }
+import ./day_parts { Contents, Damage }
 import ./days { Day, Period }
 import ./locking
 import ./readings { Name, Reading }
@@ -40,9 +40,6 @@ pub fn set_limits(folder: Path, max_age_days: Size?, quota_bytes: Size?) -> Limi
 
   changed.limits
 }
-
-// How many of a day's readings can't be read, and why.
-pub data Damage { unreadable: Int, problems: List<day_parts.Problem> }
 
 // Returns the damage in the hold's period.
 pub fn place_hold(folder: Path, hold: Hold) -> Map<Day, Damage> {
@@ -258,9 +255,8 @@ fn find_damage(folder: Path, catalog: Catalog, days: [Day]) -> Map<Day, Damage> 
 
   var damaged = Map<Day, Damage>()
   for day in days {
-    contents = day_parts.load(folder, day, catalog.kept[day])
-    if contents.is_damaged() {
-      damaged[day] = Damage { unreadable: contents.unreadable, problems: contents.problems }
+    if day_parts.load(folder, day, catalog.kept[day]).damage is some(damage) {
+      damaged[day] = damage
     }
   }
 
