@@ -322,7 +322,7 @@ pub type Repair = restored | no_good_copy | read_failed(io.Error) | write_failed
 
 // Whether the day now has just the file that was planned from all of its parts, and written.
 pub spec fn has_restored(was: Catalog, day: Day, now: KeptDay) -> Bool {
-  any restoring.plan_restoration(_, _, planned, kept) returned some(addition) {
+  any restoring.plan_restoration(_, _, planned, kept) returned :rewrite(addition) {
     planned == day
       and was.kept.get(day) == kept
       and day_file.append(_, addition) returned _
@@ -338,18 +338,27 @@ fn repair_day(
   edit catalog: Catalog,
   day: Day,
 ) -> Repair? {
-  planned = restoring.plan_restoration(folder.path, backup, day, catalog.kept[day]) catch e {
-    match e {
-      restoring.NotDamaged(_) => return none
-      io.Error(error) => return :read_failed(error)
-    }
+  addition = match take restoring.plan_restoration(folder.path, backup, day, catalog.kept[day]) {
+    :rewrite(planned) => planned
+    :no_good_copy => return :no_good_copy
+    :read_failed(error) => return :read_failed(error)
+    :sound_after_all => return none
   }
 
-  addition = planned else return :no_good_copy
   catalog_file.keep_reserve(folder, catalog) catch error { return :write_failed(error) }
   day_file.append(folder, addition) catch error { return :write_failed(error) }
   catalog.record_restored(day, addition.extent)
   :restored
+}
+
+// Returns the days in which a restore may have left files behind. Those are the ones whose new file
+// has just failed, and all that were ever restored, since the catalog doesn't say whether an
+// earlier run was killed before it had tidied up. Other days' leftovers are for `expire`.
+fn days_to_tidy(catalog: Catalog, repairs: Map<Day, Repair>) -> Set<Day> {
+  Set.of(catalog.kept.keys().filter(day => {
+    was_ever_restored = catalog.kept[day].first_number > 0
+    was_ever_restored or repairs.get(day) is some(:write_failed(_))
+  }))
 }
 
 pub data Restoration { repairs: Map<Day, Repair>, sweep_errors: List<io.Error> }
@@ -377,11 +386,8 @@ pub fn restore(folder: Path, backup_folder: Path) -> Restoration {
   }
 
   catalog_file.save(locked, catalog)
-  touched = catalog.kept.keys().filter(day => {
-    catalog.kept[day].first_number > 0 or repairs.get(day) is some(:write_failed(_))
-  })
-
-  Restoration { repairs, sweep_errors: sweeping.sweep(locked, catalog, :just(Set.of(touched))) }
+  sweep_errors = sweeping.sweep(locked, catalog, :just(days_to_tidy(catalog, repairs)))
+  Restoration { repairs, sweep_errors }
 }
 
 fn change_catalog<E>(folder: Path, change: fn(edit Catalog) fails E) -> Catalog {
