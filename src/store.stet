@@ -212,16 +212,21 @@ pub fn add(folder: Path, batch: [Reading]) -> Receipt {
   receipt
 }
 
+// Readers take no lock, so a day may look damaged just because a writer has done away with its
+// files. Returns the latest catalog, to read again by, if that may be so of any of these days.
+fn catalog_for_retry(folder: Path, catalog: Catalog, damaged: [Day]) -> Catalog? {
+  if damaged.is_empty() { return none }
+  latest = catalog_file.load(folder)
+  if damaged.any(day => latest.has_retired_files(catalog, day)) { latest } else { none }
+}
+
 // Returns what a day had when this catalog was loaded, or none if it has expired. Each reading is
 // there once, in order of time and then of flue.
 pub fn read_day(folder: Path, catalog: Catalog, day: Day) -> Contents? {
   kept = try catalog.kept.get(day)
   var contents = day_parts.load(folder, day, kept)
-
-  // Readers take no lock, so a file may be missing because a writer has just done away with it.
-  if contents.is_damaged() {
-    latest = catalog_file.load(folder)
-    if latest.has_retired_files(catalog, day) { return read_day(folder, latest, day) }
+  if contents.is_damaged() and catalog_for_retry(folder, catalog, [day]) is some(latest) {
+    return read_day(folder, latest, day)
   }
 
   if kept.parts.size > 1 {
@@ -273,17 +278,10 @@ pub fn check(folder: Path, period: Period?) -> Findings {
   loop {
     days = catalog.days_in(period)
     damaged = find_damage(folder, catalog, days)
+    latest = catalog_for_retry(folder, catalog, damaged.keys())
+      else return Findings { catalog, checked: days.size, damaged }
 
-    // Readers take no lock, so a file may be missing because a writer has just done away with it.
-    if not damaged.is_empty() {
-      latest = catalog_file.load(folder)
-      if damaged.any((day, _) => latest.has_retired_files(catalog, day)) {
-        catalog = latest
-        continue
-      }
-    }
-
-    return Findings { catalog, checked: days.size, damaged }
+    catalog = latest
   }
 }
 
