@@ -2,7 +2,8 @@
 //
 // An operation that writes saves the catalog even if nothing in it has changed. An earlier run may
 // have been killed after its catalog became visible and before it was durable, and this run is
-// about to confirm what that one did.
+// about to confirm what that one did. For the same reason, a hold or a release that's refused saves
+// it too: the reason for the refusal, such as that a day has expired, has to outlast a power cut.
 import file_trees
 import io
 import ./additions { DayPlan, plan_addition }
@@ -33,12 +34,15 @@ pub fn create(folder: Path, limits: Limits) {
 
 // Changes the limits that are given, and returns them all.
 pub fn set_limits(folder: Path, max_age_days: Size?, quota_bytes: Size?) -> Limits {
-  changed = change_catalog(folder, (edit catalog) => catalog.set_limits(Limits {
+  locked = locking.lock(folder)
+  var catalog = catalog_file.load(folder)
+  catalog.set_limits(Limits {
     max_age_days: max_age_days else catalog.limits.max_age_days,
     quota_bytes: quota_bytes else catalog.limits.quota_bytes,
-  }))
+  })
 
-  changed.limits
+  catalog_file.save(locked, catalog)
+  catalog.limits
 }
 
 // Returns the damage in the hold's period.
@@ -48,17 +52,29 @@ pub fn place_hold(folder: Path, hold: Hold) -> Map<Day, Damage> {
     last catalog_file.save(_, saved) returned _ and saved.holds.has(hold)
   }
 
-  var damaged = Map<Day, Damage>()
-  _ = change_catalog(folder, (edit catalog) => {
-    catalog.place_hold(hold)
-    damaged = find_damage(folder, catalog, catalog.days_in(hold.period))
-  })
+  locked = locking.lock(folder)
+  var catalog = catalog_file.load(folder)
+  is_new = not catalog.holds.has(hold)
+  catalog.place_hold(hold) catch refusal {
+    catalog_file.save(locked, catalog)
+    fail refusal
+  }
 
+  damaged = find_damage(folder, catalog, catalog.days_in(hold.period))
+  if is_new { catalog_file.require_room_for_expiry(locked, catalog) }
+  catalog_file.save(locked, catalog)
   damaged
 }
 
 pub fn release(folder: Path, name: Name) {
-  _ = change_catalog(folder, (edit catalog) => catalog.release(name))
+  locked = locking.lock(folder)
+  var catalog = catalog_file.load(folder)
+  catalog.release(name) catch refusal {
+    catalog_file.save(locked, catalog)
+    fail refusal
+  }
+
+  catalog_file.save(locked, catalog)
 }
 
 pub data Refusal { readings: Size, reason: WhyClosed }
@@ -386,19 +402,4 @@ pub fn restore(folder: Path, backup_folder: Path) -> Restoration {
   catalog_file.save(locked, catalog)
   sweep_errors = sweeping.sweep(locked, catalog, :just(days_to_tidy(catalog, repairs)))
   Restoration { repairs, sweep_errors }
-}
-
-fn change_catalog<E>(folder: Path, change: fn(edit Catalog) fails E) -> Catalog {
-  locked = locking.lock(folder)
-  var catalog = catalog_file.load(folder)
-  holds_before = catalog.holds.size
-  change(edit catalog) catch refusal {
-    // The reason for a refusal, such as that a day has expired, has to outlast a power cut too.
-    catalog_file.save(locked, catalog)
-    fail refusal
-  }
-
-  if catalog.holds.size > holds_before { catalog_file.require_room_for_expiry(locked, catalog) }
-  catalog_file.save(locked, catalog)
-  catalog
 }
