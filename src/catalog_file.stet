@@ -11,21 +11,13 @@ import codec
 import crc
 import io
 import sha256
-import ./catalog { Catalog, Limits, Stamp }
-import ./days { Day }
+import ./catalog { Catalog, Stamp }
 import ./locking { LockedFolder }
 import ./packing { PackedCatalog }
 import ./reserve
 
 const checksum_size = 4
 const digest_size = 32
-
-// `expire`, `discard`, `release` and `limits` never add more bytes than this to a catalog, however
-// often they're run. It's for larger limits, and a first stamp.
-const max_growth = 64
-
-// This is ample for five holds with names of 20 bytes.
-const bytes_for_holds = 512
 
 pub table CatalogProblem | message: Str {
   missing                | "there's no store in that folder: it has no catalog"
@@ -51,6 +43,8 @@ fn decode(saved: [u8]) -> Catalog? {
   bytes.try_decode<Catalog>(body)  // An earlier version saved it.
 }
 
+pub fn encoded_size(catalog: Catalog) -> Size { encode(catalog).size }
+
 pub proof fn reads_back(catalog: Catalog) {
   claim decode(encode(catalog)) == catalog
 
@@ -61,13 +55,18 @@ pub proof fn reads_back(catalog: Catalog) {
   }
 }
 
-fn stamp_of(saved: [u8]) -> Stamp { Stamp { digest: copy sha256.sha256(saved)[..] } }
+pub fn stamp_of(saved: [u8]) -> Stamp { Stamp { digest: copy sha256.sha256(saved)[..] } }
 
 fn stamp_line(stamp: Stamp) -> Text { "{codec.hex(stamp.digest)}\n" }
 
 fn read_if_present(path: Path) -> List<u8>? {
   io.read(path) catch io.Error { reason: :missing, .. } { return none }
 }
+
+// Returns none if the folder has no catalog.
+pub fn size_on_disk(folder: Path) -> Int? { io.stat(catalog_path(folder))?.size }
+
+pub fn has_stamp(folder: Path) -> Bool { io.exists(stamp_path(folder)) }
 
 // A store from before there were stamps has none, and nor has one whose `init` was cut short.
 fn load_stamp(folder: Path) -> Stamp? {
@@ -148,7 +147,7 @@ fn replace_file(folder: LockedFolder, path: Path, contents: [u8]) {
   io.save(path, contents) catch io.Error { reason: :full, .. } {
     // An earlier version's catalog that hasn't changed may be larger than the reserve. If it has no
     // stamp yet, going on would give that the room which a change needs.
-    if read_if_present(path) == contents and io.exists(stamp_path(folder.path)) {
+    if read_if_present(path) == contents and has_stamp(folder.path) {
       io.sync(path)
       io.sync(folder.path)
       return
@@ -161,7 +160,7 @@ fn replace_file(folder: LockedFolder, path: Path, contents: [u8]) {
 
 // When this returns, the catalog survives a kill and a power cut, and no older one will load.
 pub fn save(folder: LockedFolder, catalog: Catalog) {
-  claim never uses files except [files.read, io.sync, replace_file, keep_reserve]
+  claim never uses files except [files.read, io.sync, replace_file, reserve.keep]
   claim before bytes_to_save(source, given) { source == folder.path and identical(given, catalog) }
 
   // The folder is synced, then the catalog is durable, and only then does the stamp name it.
@@ -188,58 +187,17 @@ pub fn save(folder: LockedFolder, catalog: Catalog) {
     replace_file(folder, catalog_path(folder.path), saved)
     replace_file(folder, stamp_path(folder.path), stamp_line(stamp_of(saved)))
   } catch error {
-    keep_reserve(folder, catalog) catch _ {}  // It may have been given up in vain.
+    reserve.keep(folder, catalog) catch _ {}  // It may have been given up in vain.
     fail error
   }
 
   // This takes back what room it can, before another program does. The change stands either way,
   // and the next `add` reports a reserve that can't be made.
-  keep_reserve(folder, catalog) catch _ {}
-}
-
-// Fails and changes nothing, unless expiry will have room once this catalog has been saved. A new
-// stamp fits where the old catalog was, but the first one keeps its block.
-pub fn require_room_for_expiry(folder: LockedFolder, catalog: Catalog) {
-  current = io.stat(catalog_path(folder.path)) else fail CatalogProblem.missing
-  needed = reserve.blocks_needed(current.size, encode(catalog).size + max_growth)
-  reserve.grow_or_undo(folder, if io.exists(stamp_path(folder.path)) { needed } else { needed + 1 })
-}
-
-// Sets aside room for expiry and some more holds. If the disk fills first, it keeps what it got.
-pub fn keep_reserve(folder: LockedFolder, catalog: Catalog) {
-  // Where `init` has failed, a reserve would keep it from being run again.
-  current = io.stat(catalog_path(folder.path)) else return
-  needed = reserve.blocks_needed(current.size, encode(catalog).size + max_growth + bytes_for_holds)
-
-  // The further block is for a first stamp, or the disk's own bookkeeping.
-  reserve.grow(folder, needed + 1)
+  reserve.keep(folder, catalog) catch _ {}
 }
 
 test "a catalog reads back, unless a byte has changed" (catalog: Catalog, at: Size, flip: u8) {
   var saved = encode(catalog)
   saved[at % saved.size] ^= flip
   expect decode(saved) == if flip == 0 { some(catalog) } else { none }
-}
-
-// `expire` takes only days that `discard` would, so this covers whichever it chooses.
-test "making room never adds much to a catalog" (
-  catalog: Catalog,
-  limits: Limits,
-  is_discarded: [Bool; 8],
-  released: Size,
-) {
-  allowed = encode(catalog).size + max_growth
-  var later = catalog.following(stamp_of([]))
-  later.set_limits(limits)
-  expect encode(later).size <= allowed
-
-  if catalog.holds.get(released % 4) is some(hold) { later.release(hold.name) }
-  expect encode(later).size <= allowed
-
-  last_day = Day.read("9999-12-31") else panic("that's a date")
-  for at, day in catalog.days_in(none) {
-    if not is_discarded[at % 8] or later.is_held(day) or day == last_day { continue }
-    later.discard(day, last_day)
-    expect encode(later).size <= allowed
-  }
 }

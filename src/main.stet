@@ -79,8 +79,7 @@ claim before catalog_file.save(_, now) {
 claim before catalog_file.save(_, now) {
   every catalog_file.load(_) returned was {
     (every hold in now.holds { was.holds.has(hold) })
-      or (last catalog_file.require_room_for_expiry(_, checked) returned _
-        and identical(checked, now))
+      or (last reserve.require_room_for_expiry(_, checked) returned _ and identical(checked, now))
   }
 }
 

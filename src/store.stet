@@ -15,6 +15,7 @@ import ./day_parts { Contents, Damage }
 import ./days { Day, Period }
 import ./locking
 import ./readings { Name, Reading }
+import ./reserve
 import ./restoring
 import ./rules
 import ./sweeping
@@ -61,7 +62,7 @@ pub fn place_hold(folder: Path, hold: Hold) -> Map<Day, Damage> {
   }
 
   damaged = find_damage(folder, catalog, catalog.days_in(hold.period))
-  if is_new { catalog_file.require_room_for_expiry(locked, catalog) }
+  if is_new { reserve.require_room_for_expiry(locked, catalog) }
   catalog_file.save(locked, catalog)
   damaged
 }
@@ -214,7 +215,7 @@ pub fn add(folder: Path, batch: [Reading]) -> Receipt {
   Plan { receipt, additions } = take plan_batch(folder, edit catalog, batch, today)
 
   // This comes first, so that readings never take the room that expiry needs.
-  catalog_file.keep_reserve(locked, catalog)
+  reserve.keep(locked, catalog)
   for _, addition in additions {
     invariant every day_file.append(_, done) returned _ { not _rest.has(done.file.day) }
     invariant every day, planned in additions {
@@ -359,7 +360,7 @@ fn repair_day(
     :sound_after_all => return none
   }
 
-  catalog_file.keep_reserve(folder, catalog) catch error { return :write_failed(error) }
+  reserve.keep(folder, catalog) catch error { return :write_failed(error) }
   day_file.append(folder, addition) catch error { return :write_failed(error) }
   catalog.record_restored(day, addition.extent)
   :restored
