@@ -26,9 +26,15 @@ pub table CatalogProblem | message: Str {
   damaged_stamp          | "the store's stamp is damaged"
 }
 
-fn catalog_path(folder: Path) -> Path { "{folder}/catalog" }
+// The two files that a save replaces, in this order.
+pub type SavedFile = catalog | stamp
 
-fn stamp_path(folder: Path) -> Path { "{folder}/stamp" }
+fn path(folder: Path, file: SavedFile) -> Path {
+  match file {
+    :catalog => "{folder}/catalog"
+    :stamp => "{folder}/stamp"
+  }
+}
 
 fn encode(catalog: Catalog) -> List<u8> {
   body = bytes.encode(packing.pack(catalog))
@@ -59,18 +65,22 @@ pub fn stamp_of(saved: [u8]) -> Stamp { Stamp { digest: copy sha256.sha256(saved
 
 fn stamp_line(stamp: Stamp) -> Text { "{codec.hex(stamp.digest)}\n" }
 
-fn read_if_present(path: Path) -> List<u8>? {
-  io.read(path) catch io.Error { reason: :missing, .. } { return none }
+fn read_if_present(source: Path) -> List<u8>? {
+  io.read(source) catch io.Error { reason: :missing, .. } { return none }
 }
 
 // Returns none if the folder has no catalog.
-pub fn size_on_disk(folder: Path) -> Int? { io.stat(catalog_path(folder))?.size }
+pub fn size_on_disk(folder: Path) -> Int? { io.stat(path(folder, :catalog))?.size }
 
-pub fn has_stamp(folder: Path) -> Bool { io.exists(stamp_path(folder)) }
+pub fn has_stamp(folder: Path) -> Bool { io.exists(path(folder, :stamp)) }
+
+pub fn has_contents(folder: Path, file: SavedFile, contents: [u8]) -> Bool {
+  read_if_present(path(folder, file)) == contents
+}
 
 // A store from before there were stamps has none, and nor has one whose `init` was cut short.
 fn load_stamp(folder: Path) -> Stamp? {
-  line = try read_if_present(stamp_path(folder))
+  line = try read_if_present(path(folder, :stamp))
   digest = codec.from_hex(line.trim()) else fail CatalogProblem.damaged_stamp
   if digest.size != digest_size { fail CatalogProblem.damaged_stamp }
   Stamp { digest }
@@ -78,10 +88,10 @@ fn load_stamp(folder: Path) -> Stamp? {
 
 fn read_catalog(folder: Path) -> List<u8> {
   claim if succeeds {
-    last io.read(path) returned saved and path == catalog_path(folder) and saved == result
+    last io.read(source) returned saved and source == path(folder, :catalog) and saved == result
   }
 
-  read_if_present(catalog_path(folder)) else fail CatalogProblem.missing
+  read_if_present(path(folder, :catalog)) else fail CatalogProblem.missing
 }
 
 pub fn load(folder: Path) -> Catalog {
@@ -116,67 +126,65 @@ fn bytes_to_save(folder: Path, catalog: Catalog) -> List<u8> {
   // These are the bytes that are there already, or else new ones that follow the stamp. So a store
   // that loaded still does if the run ends before it has saved the next stamp.
   claim if succeeds {
-    (decode(result) == catalog and read_if_present(catalog_path(folder)) returned some(result))
+    (decode(result) == catalog and read_if_present(path(folder, :catalog)) returned some(result))
       or (last load_stamp(stamped) returned stamp
         and stamped == folder
         and result == encode(catalog.following(stamp)))
   }
 
-  if read_if_present(catalog_path(folder)) is some(saved) and decode(saved) == catalog {
+  if read_if_present(path(folder, :catalog)) is some(saved) and decode(saved) == catalog {
     return saved
   }
 
   encode(catalog.following(load_stamp(folder)))
 }
 
-// Replaces a file durably, and gives up the reserve if there's no room otherwise.
-fn replace_file(folder: LockedFolder, path: Path, contents: [u8]) {
+// Puts the catalog or the stamp durably on the disk, and gives up the reserve if it has to.
+fn save_file(folder: LockedFolder, file: SavedFile, contents: [u8]) {
   claim never uses files except [files.read, io.save, io.sync, reserve.give_up]
   claim before io.save(target, saved, is_durable) {
-    target == path and saved == contents and is_durable
+    target == path(folder.path, file) and saved == contents and is_durable
   }
 
   claim if succeeds {
     last io.save returned _
-      or (read_if_present(path) returned some(contents)
-        and io.sync(path) returned _
+      or (read_if_present(path(folder.path, file)) returned some(contents)
+        and io.sync(path(folder.path, file)) returned _
         and last io.sync(synced) returned _
         and synced == folder.path)
   }
 
-  io.save(path, contents) catch io.Error { reason: :full, .. } {
-    // An earlier version's catalog that hasn't changed may be larger than the reserve. If it has no
-    // stamp yet, going on would give that the room which a change needs.
-    if read_if_present(path) == contents and has_stamp(folder.path) {
-      io.sync(path)
+  destination = path(folder.path, file)
+  io.save(destination, contents) catch io.Error { reason: :full, .. } {
+    if reserve.may_skip_rewrite(folder.path, file, contents) {
+      io.sync(destination)
       io.sync(folder.path)
-      return
+    } else {
+      reserve.give_up(folder)
+      io.save(destination, contents)
     }
-
-    reserve.give_up(folder)
-    io.save(path, contents)
   }
 }
 
 // When this returns, the catalog survives a kill and a power cut, and no older one will load.
 pub fn save(folder: LockedFolder, catalog: Catalog) {
-  claim never uses files except [files.read, io.sync, replace_file, reserve.keep]
+  claim never uses files except [files.read, io.sync, save_file, reserve.keep]
   claim before bytes_to_save(source, given) { source == folder.path and identical(given, catalog) }
 
   // The folder is synced, then the catalog is durable, and only then does the stamp name it.
-  claim before replace_file(_, path, contents) {
+  claim before save_file(_, file, contents) {
     io.sync(folder.path) returned _
       and last bytes_to_save returned saved
-      and if replace_file never called {
-        path == catalog_path(folder.path) and contents == saved
+      and if save_file never called {
+        file is :catalog and contents == saved
       } else {
-        replace_file(_, catalog_path(folder.path), saved) returned _
-          and path == stamp_path(folder.path)
+        save_file(_, :catalog, saved) returned _
+          and file is :stamp
           and contents == stamp_line(stamp_of(saved))
       }
   }
 
-  claim if succeeds { replace_file.calls.size == 2 and replace_file never failed }
+  claim if succeeds { save_file.calls.size == 2 and save_file never failed }
 
   // An earlier run may have been killed before its stamp was durable. If a power cut then kept a
   // catalog that follows that stamp, and lost the stamp, the two would never match again.
@@ -184,8 +192,8 @@ pub fn save(folder: LockedFolder, catalog: Catalog) {
 
   saved = bytes_to_save(folder.path, catalog)
   {
-    replace_file(folder, catalog_path(folder.path), saved)
-    replace_file(folder, stamp_path(folder.path), stamp_line(stamp_of(saved)))
+    save_file(folder, :catalog, saved)
+    save_file(folder, :stamp, stamp_line(stamp_of(saved)))
   } catch error {
     reserve.keep(folder, catalog) catch _ {}  // It may have been given up in vain.
     fail error

@@ -8,7 +8,7 @@ must only panic explicitly
 import file_changes
 import io
 import ./catalog { Catalog, Limits }
-import ./catalog_file { CatalogProblem, encoded_size }
+import ./catalog_file { CatalogProblem, SavedFile, encoded_size }
 import ./days { Day }
 import ./locking { LockedFolder }
 
@@ -63,6 +63,15 @@ pub fn keep(folder: LockedFolder, catalog: Catalog) {
 pub fn require_room_for_expiry(folder: LockedFolder, catalog: Catalog) {
   blocks = blocks_for(:for_expiry, folder.path, catalog) else fail CatalogProblem.missing
   grow_or_undo(folder, blocks)
+}
+
+// Whether a save that has found the disk full may just sync the file that's there.
+//
+// An earlier version's catalog keeps its bytes until it changes, and may be larger than the
+// reserve, so a file that's right already isn't written again. But if the store has no stamp, that
+// would let the save go on, and give the first stamp the room that a change needs.
+pub fn may_skip_rewrite(folder: Path, file: SavedFile, contents: [u8]) -> Bool {
+  catalog_file.has_contents(folder, file, contents) and catalog_file.has_stamp(folder)
 }
 
 fn path(folder: LockedFolder) -> Path { "{folder.path}/reserve" }
