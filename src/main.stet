@@ -2,14 +2,17 @@
 import cli
 import file_trees
 import io
-import settings
+import ./batches { BadLine, read_batch }
 import ./catalog { AlreadyExpired, Catalog, Hold, KeptDay, Limits, NoSuchHold, WhyNotDiscarded }
 import ./catalog_file { CatalogProblem }
+import ./command_line {
+  BackwardPeriod, Command, FirstLimits, NewLimits, Options, ReadFilter, ReadingWords, period_of,
+}
 import ./day_file { DamagedDay }
 import ./day_parts { Damage }
 import ./days { Day, Period }
 import ./locking
-import ./readings { Name, Reading }
+import ./readings { Name }
 import ./reserve
 import ./rules
 import ./store
@@ -194,67 +197,6 @@ spec fn has_asked_limits(now: Catalog, command: Command) -> Bool {
   }
 }
 
-// Keeps flue temperatures in daily files, and expires them by age and quota unless they're held.
-data Options { store: cli.File, command: Command }
-
-type Command =
-  | init(FirstLimits)  // make a store in a new or empty folder
-  | limits(NewLimits)  // change the age limit or the quota
-  | add(reading: ReadingWords)  // add TIME FLUE CELSIUS, or else such lines from standard input
-  | read(first: Day?, last: Day?, ReadFilter)  // print the readings of a day, a period or all days
-  | hold(name: NewHoldName, first: Day, last: Day?)  // protect a day or a period from expiry
-  | release(name: Name)  // remove the holds that have this name
-  | expire  // delete the oldest days, as the limits require
-  | discard(day: Day)  // expire one past day now, damaged or sound, unless it's held
-  | status  // show what the store has
-  | check(first: Day?, last: Day?)  // look for damage in a day, a period or all days
-  | restore(folder: cli.File)  // mend the damaged days from a backup of the store's folder
-
-data FirstLimits {
-  max_age: Size,     // how many days to keep before today
-  quota: ByteCount,  // how large the day files may be in all, such as 500M
-}
-
-data NewLimits {
-  max_age: Size?,     // how many days to keep before today
-  quota: ByteCount?,  // how large the day files may be in all, such as 500M
-}
-
-type ReadingWords = List<Text> where it.size is 0 | 3, "has to be TIME FLUE CELSIUS"
-
-// If the name were left out, the first day would take its place. Older stores may have such names,
-// so `release` takes any.
-type NewHoldName = Name where not is_shaped_like_date(it), "a hold's name can't be a date"
-
-fn is_shaped_like_date(text: Str) -> Bool {
-  text.size == 10 and every at, byte in text.bytes {
-    if at is 4 | 7 { byte == '-' } else { '0' <= byte <= '9' }
-  }
-}
-
-data ReadFilter {
-  flue: Name?,  // print only this flue's readings
-}
-
-Options is cli.Cli { store as "STORE", command as "COMMAND" }
-FirstLimits is cli.Cli { max_age as "--max-age DAYS", quota as "--quota SIZE" }
-NewLimits is cli.Cli { max_age as "--max-age DAYS", quota as "--quota SIZE" }
-ReadFilter is cli.Cli { flue as "--flue NAME" }
-
-type ByteCount { bytes: Size }
-
-ByteCount is Shown {
-  fn text(self) -> Text { "{@bytes}" }
-}
-
-ByteCount is FromText {
-  misfit = "has to be a size, such as 4096, 64K, 500M or 2G"
-
-  fn read(text: Str) -> ByteCount? {
-    ByteCount { bytes: try Size.of(try settings.SizeBase.binary.parse_size(text)) }
-  }
-}
-
 table Outcome | exit_code: u8 {
   done        | 0
   refused     | 1
@@ -298,30 +240,6 @@ fn init(folder: Path, given: FirstLimits) -> Outcome {
 fn change_limits(folder: Path, given: NewLimits) -> Outcome {
   print_limits(store.set_limits(folder, given.max_age, given.quota?.bytes))
   :done
-}
-
-const byte_order_mark = "\u{feff}"
-
-data BadLine { number: Int, problem: readings.LineProblem }
-
-fn read_batch(words: ReadingWords) -> List<Reading> {
-  // Once they're joined, a blank argument would let another that has two words fill its place.
-  if words.any(word => word.trim().is_empty()) { fail readings.LineProblem.bad_shape }
-  if not words.is_empty() { return [Reading.parse(words.join(" "))] }
-
-  input = io.read_stdin()
-  lines = (input.strip_prefix(byte_order_mark) else input[..]).split('\n').list()
-  var batch = List<Reading>()
-  for at, line in lines {
-    if line.trim().is_empty() { continue }
-    number = at + 1
-
-    // A sender that dies partway through "182.5" leaves "18", which would pass for a temperature.
-    if number == lines.size { fail BadLine { number, problem: :unfinished } }
-    batch.push(Reading.parse(line) catch problem { fail BadLine { number, problem } })
-  }
-
-  batch
 }
 
 fn add(folder: Path, words: ReadingWords) -> Outcome {
@@ -570,15 +488,6 @@ fn restore(folder: Path, backup: Path) -> Outcome {
 
   is_sound = restoration.repairs.all((_, repair) => repair is :restored)
   if is_sound and restoration.sweep_errors.is_empty() { :done } else { :failed }
-}
-
-data BackwardPeriod {}
-
-// With no last day, the period is the first day alone.
-fn period_of(first: Day, last: Day?) -> Period {
-  period = Period { first, last: last else first }
-  if period.last < first { fail BackwardPeriod {} }
-  period
 }
 
 fn run(folder: Path, command: Command) -> Outcome {
