@@ -3,7 +3,7 @@ import cli
 import file_trees
 import io
 import ./batches { BadLine, read_batch }
-import ./catalog { AlreadyExpired, Catalog, Hold, KeptDay, Limits, NoSuchHold, WhyNotDiscarded }
+import ./catalog { AlreadyExpired, Catalog, Hold, Limits, NoSuchHold, WhyNotDiscarded }
 import ./catalog_file { CatalogProblem }
 import ./command_line {
   BackwardPeriod, Command, FirstLimits, NewLimits, Options, ReadFilter, ReadingWords, period_of,
@@ -15,6 +15,10 @@ import ./locking
 import ./readings { Name }
 import ./reserve
 import ./rules
+import ./run_facts {
+  has_appended, has_asked_limits, has_warned_of_quota, is_asked, is_confirmed, is_discardable,
+  is_restore_asked,
+}
 import ./store
 import ./sweeping
 
@@ -169,34 +173,6 @@ claim before sweeping.move_into_place(_, file, extent) {
 claim never uses sweeping.sweep except [store.expire, store.discard, store.restore]
 claim never uses sweeping.delete except [sweeping.sweep]
 
-spec fn is_asked(command: Command) -> Bool {
-  last cli.read<Options> returned options and options.command == command
-}
-
-spec fn is_restore_asked() -> Bool {
-  last cli.read<Options> returned options and options.command is :restore(_)
-}
-
-spec fn has_appended(was: Catalog, day: Day, now: KeptDay) -> Bool {
-  kept = was.kept.get(day) else KeptDay {}
-  any day_file.append(_, addition) returned _ {
-    addition.file.day == day and addition.continues(kept) and addition.turns(kept, now)
-  }
-}
-
-spec fn has_asked_limits(now: Catalog, command: Command) -> Bool {
-  match command {
-    :init(given) => catalog_file.load never called
-      and now.limits.max_age_days == given.max_age
-      and now.limits.quota_bytes == given.quota.bytes
-    :limits(given) => every catalog_file.load(_) returned was {
-      now.limits.max_age_days == (given.max_age else was.limits.max_age_days)
-        and now.limits.quota_bytes == (given.quota?.bytes else was.limits.quota_bytes)
-    }
-    else => every catalog_file.load(_) returned was { now.limits == was.limits }
-  }
-}
-
 table Outcome | exit_code: u8 {
   done        | 0
   refused     | 1
@@ -332,10 +308,6 @@ fn release(folder: Path, name: Name) -> Outcome {
   :done
 }
 
-spec fn has_warned_of_quota() -> Bool {
-  any io.print_error(text) returned _ { text.starts_with("flues: still over quota by ") }
-}
-
 fn warn_of_leftover(error: io.Error) {
   claim not has_warned_of_quota()
 
@@ -374,12 +346,6 @@ fn expire(folder: Path) -> Outcome {
   report_expiry(expiry)
   if not expiry.sweep_errors.is_empty() { return :failed }
   if excess is none { :done } else { :over_quota }
-}
-
-spec fn is_discardable(day: Day) -> Bool {
-  last catalog_file.load(_) returned was
-    and last Clock.now() returned moment
-    and rules.may_discard(was, day, Day.containing(moment))
 }
 
 fn discard(folder: Path, day: Day) -> Outcome {
@@ -504,22 +470,6 @@ fn run(folder: Path, command: Command) -> Outcome {
     :status => status(folder)
     :restore(backup) => restore(folder, backup.path())
     :check(first, last) => check(folder, first.map(day => period_of(day, last)))
-  }
-}
-
-// Whether a catalog has been saved that has what the command asks for.
-spec fn is_confirmed(command: Command) -> Bool {
-  match command {
-    :read(_, _, _) | :status | :check(_, _) => true
-    :init(_) | :limits(_) | :expire | :restore(_) => catalog_file.save returned _
-    :add(_) => last store.add returned receipt and receipt.refused.is_empty()
-    :hold(name, first, last) => last catalog_file.save(_, saved) returned _
-      and saved.holds.has(Hold { name, period: Period { first, last: last else first } })
-    :release(name) => last catalog_file.save(_, saved) returned _
-      and every hold in saved.holds { hold.name != name }
-    :discard(day) => last catalog_file.save(_, saved) returned _
-      and saved.expired.has(day)
-      and not saved.kept.has(day)
   }
 }
 
