@@ -193,6 +193,11 @@ pub fn Catalog.days_in(self, period: Period?) -> List<Day> {
   @kept.keys().filter(day => wanted.has(day)).sorted()
 }
 
+// Returns the expired days of the period, in no set order.
+pub fn Catalog.expired_in(self, period: Period) -> List<Day> {
+  @expired.keys().filter(day => period.has(day))
+}
+
 // Returns none if the day takes readings. One that has some does, even if the clock has gone back.
 pub fn Catalog.why_closed(self, day: Day, today: Day) -> WhyClosed? {
   claim (result == :expired) == @expired.has(day)
@@ -237,10 +242,7 @@ pub fn Catalog.place_hold(edit self, hold: Hold) {
   claim fails == any day in old @expired { hold.period.first <= day <= hold.period.last }
   claim if succeeds { @holds.has(hold) } else { identical(self, old self) }
 
-  if @expired.keys().filter(day => hold.period.has(day)).max() is some(day) {
-    fail AlreadyExpired { day }
-  }
-
+  if @expired_in(hold.period).max() is some(day) { fail AlreadyExpired { day } }
   @holds.push_unique(hold)
 }
 

@@ -95,16 +95,16 @@ fn add(folder: Path, words: ReadingWords) -> Outcome {
   if receipt.refused.is_empty() { :done } else { :refused }
 }
 
-// Someone who names a period is told of its expired days, lest they pass for days with no readings.
-fn days_to_read(catalog: Catalog, period: Period?) -> List<Day> {
-  wanted = period else return catalog.kept.keys().sorted()
-  (catalog.kept.keys() + catalog.expired.keys()).filter(day => wanted.has(day)).sorted()
-}
-
 fn print_readings(folder: Path, period: Period?, filter: ReadFilter) -> Outcome {
   catalog = catalog_file.load(folder)
+
+  // Someone who names a period is told of its expired days, lest they pass for days with no
+  // readings.
+  var days = catalog.days_in(period)
+  if period is some(named) { days = (days + catalog.expired_in(named)).sorted() }
+
   var has_damage = false, has_expired = false
-  for day in days_to_read(catalog, period) {
+  for day in days {
     contents = store.read_day(folder, catalog, day) else {
       warn("{day} has expired")
       has_expired = true
