@@ -180,8 +180,7 @@ fn expire(folder: Path) -> Outcome {
     or (last catalog_file.save(_, saved) returned _
       and rules.is_over_quota(saved) == has_warned_of_quota())
 
-  expiry = store.expire(folder, Day.containing(Clock.now()))
-
+  expiry = store.expire(folder)
   excess = expiry.catalog.excess()
   if excess is some(bytes) {
     warn("still over quota by {counted(bytes, "byte")}: what's left is held, or from today on")

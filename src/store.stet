@@ -210,7 +210,7 @@ pub fn add(folder: Path, batch: [Reading]) -> Receipt {
   locked = locking.lock(folder)
   var catalog = catalog_file.load(folder)
 
-  // The clock is read only now, since the wait for the lock may have run past midnight.
+  // The clock is read under the lock, since the wait for that may have run past midnight.
   today = Day.containing(Clock.now())
   Plan { receipt, additions } = take plan_batch(folder, edit catalog, batch, today)
 
@@ -306,7 +306,7 @@ pub data Expiry { days: List<Day>, catalog: Catalog, sweep_errors: List<io.Error
 
 // The days are gone once the catalog is saved. If a crash or an error then leaves their files
 // behind, nothing reads them, and the next expiry deletes them.
-pub fn expire(folder: Path, today: Day) -> Expiry {
+pub fn expire(folder: Path) -> Expiry {
   // No file is deleted until the catalog that expires its day is durable.
   claim before sweeping.sweep(_, swept, scope) {
     last catalog_file.save(_, saved) returned _ and identical(saved, swept) and scope is :all_days
@@ -314,6 +314,9 @@ pub fn expire(folder: Path, today: Day) -> Expiry {
 
   claim after catalog_file.save(_, _) returned _ { sweeping.sweep called }
 
+  // Unlike `add` and `discard`, this reads the clock before the lock. If the wait for that runs
+  // past midnight, it goes by the earlier day, and the next expiry takes what has come due since.
+  today = Day.containing(Clock.now())
   locked = locking.lock(folder)
   var catalog = catalog_file.load(folder)
   days = catalog.expire(today)
@@ -326,7 +329,10 @@ pub fn expire(folder: Path, today: Day) -> Expiry {
 pub fn discard(folder: Path, day: Day) -> Expiry {
   locked = locking.lock(folder)
   var catalog = catalog_file.load(folder)
-  catalog.discard(day, Day.containing(Clock.now()))
+
+  // As in `add`, the clock is read under the lock, so a day that ended during the wait is over.
+  today = Day.containing(Clock.now())
+  catalog.discard(day, today)
   catalog_file.save(locked, catalog)
   sweep_errors = sweeping.sweep(locked, catalog, :just(Set.of([day])))
   Expiry { days: [day], catalog, sweep_errors }
