@@ -359,6 +359,20 @@ fn repair_day(
   edit catalog: Catalog,
   day: Day,
 ) -> Repair? {
+  // No other day changes, and this one does only once its new file has been written.
+  claim rules.has_same_days_and_holds(old catalog, catalog)
+  claim every other: Day {
+    other == day or catalog.kept.get(other) == (old catalog).kept.get(other)
+  }
+
+  claim catalog.kept.get(day) == (old catalog).kept.get(day)
+    or (catalog.kept.get(day) is some(now) and has_restored(old catalog, day, now))
+
+  // A file that's written is this day's, and is recorded.
+  claim every day_file.append(_, done) returned _ {
+    done.file.day == day and rules.confirmed_part(catalog, done.file) == done.extent
+  }
+
   addition = match take restoring.plan_restoration(folder.path, backup, day, catalog.kept[day]) {
     :rewrite(planned) => planned
     :no_good_copy => return :no_good_copy
