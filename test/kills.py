@@ -13,6 +13,8 @@ import time
 
 COMMAND = [os.environ["PROGRAM"], "store"]
 STORE = pathlib.Path("store")
+HELD, OLD, OLDER, NEW = "2020-01-03", "2020-01-02", "2020-01-01", "2020-01-04"
+CHANGING_CALLS = ["write", "pwrite64", "ftruncate", "fsync", "?renameat", "renameat2", "unlinkat"]
 
 
 def run(*arguments, input=""):
@@ -73,10 +75,6 @@ def kill_at_random():
     print(f"{len(protected)} readings were confirmed and held")
 
 
-HELD, OLD, OLDER, NEW = "2020-01-03", "2020-01-02", "2020-01-01", "2020-01-04"
-CHANGING_CALLS = ["write", "pwrite64", "ftruncate", "fsync", "?renameat", "renameat2", "unlinkat"]
-
-
 def line(day, hour):
     return f"{day}T0{hour}:00:00.000Z north 180\n"
 
@@ -94,6 +92,11 @@ def state():
     return output_of("status"), output_of("read")
 
 
+def views():
+    """Unlike state(), this allows for damage."""
+    return [(ran.returncode, ran.stdout) for ran in map(run, ["status", "read", "check"])]
+
+
 def is_killed_at(call, number, arguments, input="", max_file_size=None):
     """Has strace kill the command just before it makes this call for the numberth time."""
     def limit_files():
@@ -109,6 +112,26 @@ def is_killed_at(call, number, arguments, input="", max_file_size=None):
     )
     assert result.returncode in (0, -signal.SIGKILL), result
     return result.returncode != 0
+
+
+def each_kill(prepare, arguments, input=""):
+    """Kills the command at each call in turn, on a store that prepare() has just made.
+
+    After each kill it yields where that landed, so that the caller can check what's left. A run
+    that gets to its end has to leave what one without strace does.
+    """
+    prepare()
+    output_of(*arguments, input=input)
+    finished = views()
+
+    for call in CHANGING_CALLS:
+        for number in itertools.count(1):
+            prepare()
+            if not is_killed_at(call, number, arguments, input):
+                assert views() == finished, (arguments, call)
+                break
+
+            yield arguments, call, number
 
 
 def check_late_readings_and_cleanup():
@@ -130,17 +153,11 @@ def kill_at_each_call(arguments, input=""):
     after = state()
 
     left = []
-    for call in CHANGING_CALLS:
-        for number in itertools.count(1):
-            reset_store()
-            if not is_killed_at(call, number, arguments, input):
-                assert state() == after
-                break
-
-            now = state()
-            assert now in (before, after), (arguments, call, number, now)
-            left.append((now == after, day_files()))
-            check_late_readings_and_cleanup()
+    for where in each_kill(reset_store, arguments, input):
+        now = state()
+        assert now in (before, after), (where, now)
+        left.append((now == after, day_files()))
+        check_late_readings_and_cleanup()
 
     assert {has_effect for has_effect, _ in left} == {False, True}, arguments
     return left
@@ -148,16 +165,14 @@ def kill_at_each_call(arguments, input=""):
 
 def kill_while_making_reserve():
     """Wherever the kill lands, the next expiry leaves only the store's own files."""
-    for call in CHANGING_CALLS:
-        for number in itertools.count(1):
-            reset_store()
-            (STORE / "reserve").unlink()
-            if not is_killed_at(call, number, ["add"], line(NEW, 0)):
-                break
+    def lose_reserve():
+        reset_store()
+        (STORE / "reserve").unlink()
 
-            output_of("expire")
-            names = set(os.listdir(STORE))
-            assert names <= {"catalog", "reserve", "stamp", f"{HELD}.day"}, (call, number, names)
+    for where in each_kill(lose_reserve, ["add"], line(NEW, 0)):
+        output_of("expire")
+        names = set(os.listdir(STORE))
+        assert names <= {"catalog", "reserve", "stamp", f"{HELD}.day"}, (where, names)
 
 
 def kill_at_chosen_calls():
@@ -194,26 +209,19 @@ def kill_on_damaged_day(arguments):
         if arguments[0] == "discard":
             output_of("release", "audit")
 
-    def views():
-        return [(ran.returncode, ran.stdout) for ran in map(run, ["status", "read", "check"])]
-
     damage_store()
     before, files_before = views(), day_files()
     output_of(*arguments)
     after, files_after = views(), day_files()
 
     effects = set()
-    for call in CHANGING_CALLS:
-        for number in itertools.count(1):
-            damage_store()
-            if not is_killed_at(call, number, arguments):
-                break
-
-            now = views()
-            effects.add(now == after)
-            assert now == after or (now == before and files_before.items() <= day_files().items())
-            output_of(*arguments)
-            assert (views(), day_files()) == (after, files_after), (call, number)
+    for where in each_kill(damage_store, arguments):
+        now = views()
+        effects.add(now == after)
+        is_untouched = now == before and files_before.items() <= day_files().items()
+        assert now == after or is_untouched, where
+        output_of(*arguments)
+        assert (views(), day_files()) == (after, files_after), where
 
     assert effects == {False, True}
 
