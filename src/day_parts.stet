@@ -103,13 +103,14 @@ pub fn load(folder: Path, day: Day, kept: KeptDay) -> Contents {
 
   var readings = List<Reading>(), damage = Damage {}
   for at, extent in kept.parts {
-    sound = load_part(folder, day, kept, at) catch problem {
+    // The lines are freed here, before the readings are gathered, since a busy day's are large.
+    parsed = load_part(folder, day, kept, at).readings catch problem {
       damage.unreadable += extent.readings
       damage.problems.push_unique(problem)
       continue
     }
 
-    readings.append(take sound.readings)
+    readings.append(parsed)
   }
 
   Contents { readings, damage: if damage.problems.is_empty() { none } else { damage } }
