@@ -57,8 +57,7 @@ None.
 
 ### Expiry and the quota
 - The quota takes every unheld day before today if need be, even if the store still won't fit.
-- The quota counts the bytes of every kept day's confirmed readings, even a day's that's after
-  tomorrow. It leaves out the store's own bookkeeping, and the disk's rounding to blocks.
+- The quota leaves out the store's own bookkeeping, and the disk's rounding to blocks.
 - `status` shows when the store is over quota, and still exits with 0. The quota never stops `add`.
 - A day with no readings doesn't expire, so an old day can be filled in.
 - If the system's clock is wrong, `expire` deletes the unheld days that look too old.
