@@ -72,7 +72,8 @@ None.
 - `add` names only the damaged days that its batch has readings for. A refused `hold` names none.
 - `check` leaves out a day that has expired, even while it runs, and says nothing of it.
 - A reading that was sent again after damage counts twice, in `status` and toward the quota, until
-  `restore` mends its day. A day that was mended by hand isn't damaged, so `restore` leaves it alone.
+  `restore` mends its day. A day that was mended by hand isn't damaged, so `restore` leaves it
+  with its files and its count.
 - `restore` mends a day only if that one backup has a good copy of each of its damaged files. That's
   its file of the same name, or all its files for the day together, which may stand for any of the
   store's.
